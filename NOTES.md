@@ -1,0 +1,19 @@
+# Notes
+
+## Open questions
+- **Which values can be parts?** SPEC.md says "any value the user can order". Here a part is any
+  value that can be a Map's key, and the user orders parts by `<` or by a key of their own. A float
+  can't be a Map's key, since NaN doesn't equal itself, so it has to go in as a Decimal or as its
+  bits.
+- **Is a part that no run involved ranked?** Not here: the package only knows of parts from runs.
+
+## Rules that must always hold
+1. I get the same ranking however my runs are ordered, split into batches or merged.
+2. Every run counts once for each part that it involved, and each of those parts is ranked once.
+3. Two parts share a group exactly when they were in the same runs, so more evidence can split a
+   group but never join two.
+4. A group never comes after one with a lower Ochiai score, however close the scores or large the
+   counts.
+5. Ties, and the parts within a group, follow my ordering of the parts.
+6. A count never wraps or sticks. Runs that don't fit are refused, and my evidence stays as it was.
+7. If nothing has failed, nothing is blamed.

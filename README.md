@@ -1,0 +1,3 @@
+# ochiai
+
+Ranks program parts, flags or inputs by their association with failing runs.

@@ -1,0 +1,3 @@
+// Ranks program parts, flags or inputs by their association with failing runs.
+
+pub module
