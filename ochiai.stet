@@ -2,6 +2,8 @@
 
 pub module
 
+part ranking
+
 import ./labels { Label, Relabeling, unseen }
 import ./tally
 
