@@ -72,6 +72,20 @@ pub fn Evidence.record(edit self, parts: [Part], outcome: Outcome, times: Count 
   @next_label = relabeling.first_unused()
 }
 
+// Adds all the runs of other evidence, as if each had been recorded here. Runs have no identity, so
+// one that's in both counts twice. If it fails, nothing has changed.
+pub fn Evidence.merge(edit self, other: Evidence<Part>) fails TooManyRuns {
+  @total = @total.checked_add(other.total) else fail TooManyRuns {}
+
+  var relabeling = Relabeling(@next_label)
+  for part, added in other.histories {
+    edit history = @histories.get_or_insert(part, History {})
+    history.extend(added, edit relabeling)
+  }
+
+  @next_label = relabeling.first_unused()
+}
+
 // Adds what some further runs say about the same part.
 fn History.extend(edit self, added: History, edit relabeling: Relabeling) {
   @tally = @tally.checked_add(added.tally) else panic("a part has no more runs than the total")
