@@ -21,14 +21,42 @@ pub fn Group.outscores(self, other: Group<Part>) -> Bool { @tally.outscores(othe
 //
 // Returns none if no run has failed, since every score would then be 0 / 0.
 pub fn Evidence.ranking<Part: Key + Copy + Owned + Ordered>(self) -> List<Group<Part>>? {
-  if @total.failed == 0 { return none }
   var parts = @histories.keys()
   parts.sort()
   @ranked(parts)
 }
 
+// The key that was given to `ranking_by` doesn't put either of these parts before the other.
+pub data AmbiguousOrder<Part> { a: Part, b: Part }
+
+pub AmbiguousOrder<Part> is Shown {
+  fn text(self) -> Text { "the key doesn't put two different parts in order" }
+}
+
+// Like `ranking`, but orders the parts by a key. Use it for another order than `<`, or for parts
+// that have no `<`, such as a variant's cases.
+//
+// It fails if two parts have equal keys, or if a NaN keeps them from being compared, since their
+// order would then depend on which arrived first. It checks that even while nothing has failed, so
+// that a bad key is found before the ranking is needed.
+pub fn Evidence.ranking_by<Part: Key + Copy + Owned, K: Ordered>(
+  self,
+  key: pure fn(Part) -> K,
+) -> List<Group<Part>>? fails AmbiguousOrder<Part> {
+  var parts = @histories.keys()
+  parts.sort_by(key)
+  for at in 1..parts.size {
+    if not (key(parts[at - 1]) < key(parts[at])) {
+      fail AmbiguousOrder { a: parts[at - 1], b: parts[at] }
+    }
+  }
+
+  @ranked(parts)
+}
+
 // Ranks these parts, which are in the user's order.
-fn Evidence.ranked(self, parts: [Part]) -> List<Group<Part>> {
+fn Evidence.ranked(self, parts: [Part]) -> List<Group<Part>>? {
+  if @total.failed == 0 { return none }
   var groups = @grouped(parts)
   groups.sort_with((a, b) => a.outscores(b))  // The sort is stable, which settles the ties.
   groups

@@ -1,0 +1,38 @@
+import ochiai { AmbiguousOrder, Evidence }
+import random
+import ./model { Run, all_parts, evidence_of }
+
+type Flag = verbose | inlining | cache
+
+test "a variant's cases can be ordered by name or by position" {
+  var evidence = Evidence<Flag>.new()
+  evidence.record([:cache, :verbose, :inlining], :failed)
+
+  expect evidence.ranking_by(flag => flag.name) is some([group])
+    and group.parts == [:cache, :inlining, :verbose]
+  expect evidence.ranking_by(flag => Int(flag)) is some([group])
+    and group.parts == [:verbose, :inlining, :cache]
+}
+
+test "a key that leaves two parts tied is refused, even before anything fails" {
+  var evidence = Evidence<Text>.new()
+  evidence.record(["lathe", "oven", "press"], each(:passed, :failed))
+  expect evidence.ranking_by(name => name.size) fails AmbiguousOrder { a: "lathe", b: "press" }
+}
+
+test "floats can be parts by their bits, but a NaN has no place in their order" {
+  var evidence = Evidence<u64>.new()
+  evidence.record([2.5, -40.0, 0.125].map(degrees => degrees.bits()), :failed)
+  expect evidence.ranking_by(F64.from_bits) is some([group])
+    and group.parts.map(F64.from_bits) == [-40.0, 0.125, 2.5]
+
+  evidence.record([(0.0 / 0.0).bits()], :passed)
+  expect evidence.ranking_by(F64.from_bits) fails AmbiguousOrder { .. }
+}
+
+test "any order of the parts agrees with the model" (runs: List<Run>, seed: u64) {
+  var rng = random.new(seed), order = copy all_parts
+  rng.shuffle(edit order)
+  ranking = evidence_of(runs).ranking_by(part => order.find(part) else panic("all are listed"))
+  expect ranking == model.ranking(runs, order)
+}
