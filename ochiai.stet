@@ -2,7 +2,7 @@
 
 pub module
 
-part ranking
+part ranking, saving
 
 import ./labels { Label, Relabeling, unseen }
 import ./tally

@@ -12,6 +12,11 @@ pub data Tally { failed: Count = 0, passed: Count = 0 } where failed <= max_runs
 
 pub fn Tally.runs(self) -> Count { @failed + @passed }
 
+// Returns true if these runs could be some of those in `total`.
+pub fn Tally.is_within(self, total: Tally) -> Bool {
+  @failed <= total.failed and @passed <= total.passed
+}
+
 // Returns the sum, or none if that would be more than `max_runs` runs.
 pub fn Tally.checked_add(self, other: Tally) -> Tally? {
   if @runs() > max_runs - other.runs() { return none }
