@@ -17,10 +17,25 @@ pub fn Tally.is_within(self, total: Tally) -> Bool {
   @failed <= total.failed and @passed <= total.passed
 }
 
+pub spec fn is_sum(sum: Tally, a: Tally, b: Tally) -> Bool {
+  sum.failed == a.failed + b.failed and sum.passed == a.passed + b.passed
+}
+
 // Returns the sum, or none if that would be more than `max_runs` runs.
 pub fn Tally.checked_add(self, other: Tally) -> Tally? {
+  claim (result is none) == (@failed + @passed + other.failed + other.passed >= 1 << 63)
+  claim if result is some(sum) { is_sum(sum, self, other) }
+
   if @runs() > max_runs - other.runs() { return none }
   Tally { failed: @failed + other.failed, passed: @passed + other.passed }
+}
+
+// Ochiai's formula, squared so that it needs no root: failed² / (all failures * runs), or 0 for a
+// part that was in no failure. This says that a's is greater than b's.
+pub spec fn has_higher_score(a: Tally, b: Tally, all_failures: Int) -> Bool {
+  if b.failed == 0 { return a.failed > 0 }
+  a.failed * a.failed * (all_failures * (b.failed + b.passed))
+    > b.failed * b.failed * (all_failures * (a.failed + a.passed))
 }
 
 // Returns true if a part with this tally has a higher score than a part with the other, in the same
@@ -29,6 +44,10 @@ pub fn Tally.checked_add(self, other: Tally) -> Tally? {
 // A score is failed / sqrt(all failures * runs). Both parts have the same number for all failures,
 // so it's enough to compare failed² / runs, and that's done by multiplying across.
 pub fn Tally.outscores(self, other: Tally) -> Bool {
+  claim every all_failures: Count {
+    if all_failures > 0 { result == has_higher_score(self, other, all_failures) }
+  }
+
   square_times(@failed, max(other.runs(), 1)) > square_times(other.failed, max(@runs(), 1))
 }
 
@@ -36,6 +55,8 @@ const digit_base: i128 = 1 << 63
 
 // Returns n² * factor, which can take 189 bits, as (high, low). Its value is high * 2^63 + low.
 fn square_times(n: Count, factor: Count) -> (i128, i128) {
+  claim result.0 * digit_base + result.1 == n * n * factor and 0 <= result.1 < digit_base
+
   square = i128(n) * n
   low = square % digit_base * factor
   (square / digit_base * factor + low / digit_base, low % digit_base)
@@ -54,4 +75,31 @@ pub fn Tally.score(self, all_failures: Count) -> F64 {
   denominator = big.Integer.from_i128(i128(all_failures) * @runs())
   square = numerator.divide_to_float(denominator) else panic("a fraction up to 1 is finite")
   square.sqrt()
+}
+
+// Scores are in a consistent order, as a sort needs.
+pub proof fn scores_are_ordered(a: Tally, b: Tally, c: Tally) {
+  claim not (a.outscores(b) and b.outscores(a))
+  claim if a.outscores(c) { a.outscores(b) or b.outscores(c) }
+
+  if not a.outscores(b) and not b.outscores(c) {
+    fractions_are_ordered(
+      a.failed * a.failed,
+      max(a.runs(), 1),
+      b.failed * b.failed,
+      max(b.runs(), 1),
+      c.failed * c.failed,
+      max(c.runs(), 1),
+    )
+  }
+}
+
+// If a / x <= b / y <= c / z, then a / x <= c / z.
+proof fn fractions_are_ordered(a: Int, x: Int, b: Int, y: Int, c: Int, z: Int) {
+  require x > 0, y > 0, z > 0, a * y <= b * x, b * z <= c * y
+  claim a * z <= c * x
+
+  mul_monotonic(a * y, b * x, z)
+  mul_monotonic(b * z, c * y, x)
+  if a * z > c * x { mul_monotonic(c * x + 1, a * z, y) }
 }
