@@ -12,6 +12,15 @@ pub const unseen: Label = 0
 
 // The labels that have been given out while adding one lot of runs. They count up from `first`.
 pub type Relabeling { pub readonly first: Label, fresh: Map<(Label, Label), Label> }
+  claim every _, label in @fresh { @first <= label < @first + @fresh.size }
+  // No two pairs share a label.
+  claim every a, a_label in @fresh {
+    every b, b_label in @fresh { a == b or a_label != b_label }
+  }
+
+pub spec fn Relabeling.has_given(self, earlier: Label, added: Label, label: Label) -> Bool {
+  @fresh.get((earlier, added)) == label
+}
 
 // `first` has to be above every label that's in use.
 pub fn Relabeling.new(first: Label) -> Relabeling { Relabeling { first, fresh: Map() } }

@@ -5,7 +5,7 @@ pub module
 part ranking, saving
 
 import ./labels { Label, Relabeling, unseen }
-import ./tally
+import ./tally { is_sum }
 
 // A number of runs, from 0 to the largest Int.
 pub type Count = tally.Count
@@ -32,9 +32,25 @@ pub type Evidence<Part: Key + Copy + Owned> {
   histories: Map<Part, History>,
   next_label: Label,
 }
+  claim @next_label > unseen
+  claim every _, history in @histories {
+    unseen < history.label < @next_label
+      and history.tally.runs() > 0
+      and history.tally.is_within(@total)
+  }
+  // Parts that share a label share their counts.
+  claim every _, a in @histories {
+    every _, b in @histories { a.label != b.label or a.tally == b.tally }
+  }
 
 // Returns evidence with no runs.
 pub fn Evidence.new() -> Evidence<Part> {
+  claim result.total == Tally {}
+  claim every part: Part { result.tally_of(part) == Tally {} }
+  claim every a: Part {
+    every b: Part { not result.separates(a, b) }
+  }
+
   Evidence { total: Tally {}, histories: Map(), next_label: unseen + 1 }
 }
 
@@ -52,6 +68,34 @@ fn Evidence.history_of(self, part: Part) -> History { @histories.get(part) else 
 // one that's listed twice counts once. If it fails, nothing has changed.
 pub fn Evidence.record(edit self, parts: [Part], outcome: Outcome, times: Count = 1)
     fails TooManyRuns {
+  spec failures = if outcome == :failed { times } else { 0 }
+  spec passes = if outcome == :passed { times } else { 0 }
+
+  claim fails == (old @total.runs() + times >= 1 << 63)
+  claim if fails { identical(self, old self) }
+  claim if succeeds {
+    is_sum(@total, old @total, Tally { failed: failures, passed: passes })
+  }
+
+  claim if succeeds {
+    every part: Part {
+      is_sum(
+        @tally_of(part),
+        (old self).tally_of(part),
+        if parts.has(part) { Tally { failed: failures, passed: passes } } else { Tally {} },
+      )
+    }
+  }
+
+  claim if succeeds {
+    every a: Part {
+      every b: Part {
+        @separates(a, b)
+          == ((old self).separates(a, b) or (times > 0 and parts.has(a) != parts.has(b)))
+      }
+    }
+  }
+
   if times == 0 { return }  // No run took place, so no parts were separated.
   added = match outcome {
     :failed => Tally { failed: times }
@@ -63,7 +107,16 @@ pub fn Evidence.record(edit self, parts: [Part], outcome: Outcome, times: Count 
   // These runs all involved the same parts, so they give them all one label.
   in_these_runs = History { tally: added, label: unseen + 1 }
   var relabeling = Relabeling(@next_label)
-  for part in parts {
+  for at, part in parts {
+    invariant relabeling.first == old @next_label
+    invariant every other: Part {
+      if parts[..at].has(other) {
+        is_extended(@histories.get(other), (old self).history_of(other), in_these_runs, relabeling)
+      } else {
+        @histories.get(other) == (old @histories).get(other)
+      }
+    }
+
     edit history = @histories.get_or_insert(part, History {})
     is_repeat = history.label >= relabeling.first
     if not is_repeat { history.extend(in_these_runs, edit relabeling) }
@@ -75,10 +128,41 @@ pub fn Evidence.record(edit self, parts: [Part], outcome: Outcome, times: Count 
 // Adds all the runs of other evidence, as if each had been recorded here. Runs have no identity, so
 // one that's in both counts twice. If it fails, nothing has changed.
 pub fn Evidence.merge(edit self, other: Evidence<Part>) fails TooManyRuns {
+  claim fails == (old @total.runs() + other.total.runs() >= 1 << 63)
+  claim if fails { identical(self, old self) }
+  claim if succeeds { is_sum(@total, old @total, other.total) }
+  claim if succeeds {
+    every part: Part {
+      is_sum(@tally_of(part), (old self).tally_of(part), other.tally_of(part))
+    }
+  }
+
+  claim if succeeds {
+    every a: Part {
+      every b: Part {
+        @separates(a, b) == ((old self).separates(a, b) or other.separates(a, b))
+      }
+    }
+  }
+
   @total = @total.checked_add(other.total) else fail TooManyRuns {}
 
   var relabeling = Relabeling(@next_label)
   for part, added in other.histories {
+    invariant relabeling.first == old @next_label
+    invariant every each: Part {
+      if other.histories.has(each) and not _rest.has(each) {
+        is_extended(
+          @histories.get(each),
+          (old self).history_of(each),
+          other.history_of(each),
+          relabeling,
+        )
+      } else {
+        @histories.get(each) == (old @histories).get(each)
+      }
+    }
+
     edit history = @histories.get_or_insert(part, History {})
     history.extend(added, edit relabeling)
   }
@@ -90,4 +174,16 @@ pub fn Evidence.merge(edit self, other: Evidence<Part>) fails TooManyRuns {
 fn History.extend(edit self, added: History, edit relabeling: Relabeling) {
   @tally = @tally.checked_add(added.tally) else panic("a part has no more runs than the total")
   @label = relabeling.label_for(@label, added.label)
+}
+
+// True if `now` is what `extend` made of `earlier` and `added`.
+spec fn is_extended(
+  now: History?,
+  earlier: History,
+  added: History,
+  relabeling: Relabeling,
+) -> Bool {
+  now is some(history)
+    and is_sum(history.tally, earlier.tally, added.tally)
+    and relabeling.has_given(earlier.label, added.label, history.label)
 }
