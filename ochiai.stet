@@ -2,7 +2,7 @@
 
 pub module
 
-part ranking, saving
+part ranking, ranking_rules, saving
 
 import ./labels { Label, Relabeling, unseen }
 import ./tally { is_sum }

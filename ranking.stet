@@ -56,6 +56,8 @@ pub fn Evidence.ranking_by<Part: Key + Copy + Owned, K: Ordered>(
 
 // Ranks these parts, which are in the user's order.
 fn Evidence.ranked(self, parts: [Part]) -> List<Group<Part>>? {
+  proved require @is_listed_by(parts)
+
   if @total.failed == 0 { return none }
   var groups = @grouped(parts)
   groups.sort_with((a, b) => a.outscores(b))  // The sort is stable, which settles the ties.
@@ -64,9 +66,50 @@ fn Evidence.ranked(self, parts: [Part]) -> List<Group<Part>>? {
 
 // Returns the groups in order of their first parts, each with its parts in the given order.
 fn Evidence.grouped(self, parts: [Part]) -> List<Group<Part>> {
-  parts.group_by(part => @history_of(part).label).map((_, members) => Group {
-    parts: members,
-    tally: @tally_of(members[0]),
-    all_failures: @total.failed,
-  })
+  proved require @is_listed_by(parts)
+  claim @is_grouping(result, (a, b) => is_earlier(parts, a, b))
+  claim every j in 0..result.size {
+    every i in 0..j {
+      starts_before(result[i], result[j], (a, b) => is_earlier(parts, a, b))
+    }
+  }
+
+  prove every at, part in parts { position(parts, part) == at }
+  var groups = List<Group<Part>>(), index_of = Map<Label, Size>()
+  for at, part in parts {
+    invariant every _, index in index_of { index < groups.size }
+    invariant every group in groups { group.parts.size > 0 and group.all_failures == @total.failed }
+    invariant every group in groups {
+      group.parts.strictly_sorted((a, b) => is_earlier(parts, a, b))
+    }
+
+    invariant every index, group in groups {
+      every member in group.parts {
+        position(parts, member) < at
+          and @tally_of(member) == group.tally
+          and index_of.get(@history_of(member).label) == index
+      }
+    }
+
+    invariant every label, index in index_of { @history_of(groups[index].parts[0]).label == label }
+    invariant every done in parts[..at] {
+      index_of.get(@history_of(done).label) is some(index) and groups[index].parts.has(done)
+    }
+
+    invariant every j in 0..groups.size {
+      every i in 0..j {
+        starts_before(groups[i], groups[j], (a, b) => is_earlier(parts, a, b))
+      }
+    }
+
+    history = @history_of(part)
+    if index_of.get(history.label) is some(index) {
+      groups[index].parts.push(part)
+    } else {
+      index_of[history.label] = groups.size
+      groups.push(Group { parts: [part], tally: history.tally, all_failures: @total.failed })
+    }
+  }
+
+  groups
 }

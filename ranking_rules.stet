@@ -1,0 +1,62 @@
+// What a correct ranking is, for the claims in ranking.stet. `before` is the user's order of parts.
+
+part of ochiai
+
+// True if these groups are the ranking of this evidence.
+pub spec fn Evidence.is_ranking(
+  self,
+  groups: [Group<Part>],
+  before: fn(Part, Part) -> Bool,
+) -> Bool {
+  @is_grouping(groups, before) and every j in 0..groups.size {
+    every i in 0..j { ranks_above(groups[i], groups[j], before) }
+  }
+}
+
+// True if each is a whole group, and every part that has been in a run is in one of them.
+spec fn Evidence.is_grouping(self, groups: [Group<Part>], before: fn(Part, Part) -> Bool) -> Bool {
+  (every group in groups { @is_group(group) and group.parts.strictly_sorted(before) })
+    and every part: Part {
+      if @tally_of(part).runs() > 0 {
+        any group in groups { group.parts.has(part) }
+      }
+    }
+}
+
+// True if this has the right counts, and just the parts that no run separates from its first.
+spec fn Evidence.is_group(self, group: Group<Part>) -> Bool {
+  group.parts.size > 0
+    and group.all_failures == @total.failed
+    and group.tally.runs() > 0
+    and (every part in group.parts { @tally_of(part) == group.tally })
+    and every part: Part {
+      group.parts.has(part) == not @separates(part, group.parts[0])
+    }
+}
+
+// True if a has the higher score, or they tie and a has the earlier first part.
+spec fn ranks_above<Part>(a: Group<Part>, b: Group<Part>, before: fn(Part, Part) -> Bool) -> Bool {
+  a.tally.outscores(b.tally) or (not b.tally.outscores(a.tally) and starts_before(a, b, before))
+}
+
+spec fn starts_before<Part>(
+  a: Group<Part>,
+  b: Group<Part>,
+  before: fn(Part, Part) -> Bool,
+) -> Bool {
+  a.parts.size > 0 and b.parts.size > 0 and before(a.parts[0], b.parts[0])
+}
+
+// True if this lists each part that has been in a run, once, and no others.
+spec fn Evidence.is_listed_by(self, parts: [Part]) -> Bool {
+  (every part: Part { parts.has(part) == @histories.has(part) }) and every j in 0..parts.size {
+    every i in 0..j { parts[i] != parts[j] }
+  }
+}
+
+// A list of parts puts them in the order of their positions.
+spec fn position<Part: Key>(parts: [Part], part: Part) -> Int { parts.find(part) else parts.size }
+
+spec fn is_earlier<Part: Key>(parts: [Part], a: Part, b: Part) -> Bool {
+  position(parts, a) < position(parts, b)
+}
