@@ -2,7 +2,7 @@
 
 pub module
 
-part ranking, ranking_rules, saving
+part ranking, ranking_rules, saving, proofs/ranking
 
 import ./labels { Label, Relabeling, unseen }
 import ./tally { is_sum }

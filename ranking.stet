@@ -21,9 +21,15 @@ pub fn Group.outscores(self, other: Group<Part>) -> Bool { @tally.outscores(othe
 //
 // Returns none if no run has failed, since every score would then be 0 / 0.
 pub fn Evidence.ranking<Part: Key + Copy + Owned + Ordered>(self) -> List<Group<Part>>? {
+  claim (result is none) == (@total.failed == 0)
+  claim if result is some(groups) { @is_ranking(groups, (a, b) => a < b) }
+
   var parts = @histories.keys()
   parts.sort()
-  @ranked(parts)
+  prove parts.strictly_sorted((a, b) => a < b)
+  ranking = @ranked(parts)
+  proof if ranking is some(groups) { @ranks_by_any_order_of(parts, groups, (a, b) => a < b) }
+  ranking
 }
 
 // The key that was given to `ranking_by` doesn't put either of these parts before the other.
@@ -43,24 +49,43 @@ pub fn Evidence.ranking_by<Part: Key + Copy + Owned, K: Ordered>(
   self,
   key: pure fn(Part) -> K,
 ) -> List<Group<Part>>? fails AmbiguousOrder<Part> {
+  claim succeeds == @has_no_ties((a, b) => key(a) < key(b))
+  claim if succeeds { (result is none) == (@total.failed == 0) }
+  claim if succeeds and result is some(groups) { @is_ranking(groups, (a, b) => key(a) < key(b)) }
+
   var parts = @histories.keys()
   parts.sort_by(key)
   for at in 1..parts.size {
+    invariant every j in 0..min(at, parts.size) {
+      every i in 0..j { key(parts[i]) < key(parts[j]) }
+    }
+
     if not (key(parts[at - 1]) < key(parts[at])) {
       fail AmbiguousOrder { a: parts[at - 1], b: parts[at] }
     }
   }
 
-  @ranked(parts)
+  prove parts.strictly_sorted((a, b) => key(a) < key(b))
+  ranking = @ranked(parts)
+  proof if ranking is some(groups) {
+    @ranks_by_any_order_of(parts, groups, (a, b) => key(a) < key(b))
+  }
+
+  ranking
 }
 
 // Ranks these parts, which are in the user's order.
 fn Evidence.ranked(self, parts: [Part]) -> List<Group<Part>>? {
   proved require @is_listed_by(parts)
+  claim (result is none) == (@total.failed == 0)
+  claim if result is some(groups) { @is_ranking(groups, (a, b) => is_earlier(parts, a, b)) }
 
   if @total.failed == 0 { return none }
   var groups = @grouped(parts)
+  spec unsorted = groups
+  proof groups_can_be_sorted(groups)
   groups.sort_with((a, b) => a.outscores(b))  // The sort is stable, which settles the ties.
+  proof @sorting_ranks(unsorted, groups, (a, b) => is_earlier(parts, a, b))
   groups
 }
 

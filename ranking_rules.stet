@@ -47,6 +47,13 @@ spec fn starts_before<Part>(
   a.parts.size > 0 and b.parts.size > 0 and before(a.parts[0], b.parts[0])
 }
 
+// True if one of any two different parts that have been in a run comes before the other.
+pub spec fn Evidence.has_no_ties(self, before: fn(Part, Part) -> Bool) -> Bool {
+  every a, _ in @histories {
+    every b, _ in @histories { a == b or before(a, b) or before(b, a) }
+  }
+}
+
 // True if this lists each part that has been in a run, once, and no others.
 spec fn Evidence.is_listed_by(self, parts: [Part]) -> Bool {
   (every part: Part { parts.has(part) == @histories.has(part) }) and every j in 0..parts.size {

@@ -55,9 +55,11 @@ const digit_base: i128 = 1 << 63
 
 // Returns n² * factor, which can take 189 bits, as (high, low). Its value is high * 2^63 + low.
 fn square_times(n: Count, factor: Count) -> (i128, i128) {
+  claim never panics
   claim result.0 * digit_base + result.1 == n * n * factor and 0 <= result.1 < digit_base
 
   square = i128(n) * n
+  prove square / digit_base <= max_runs
   low = square % digit_base * factor
   (square / digit_base * factor + low / digit_base, low % digit_base)
 }

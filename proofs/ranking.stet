@@ -1,0 +1,63 @@
+// Lemmas for the claims in ranking.stet.
+
+part of ochiai
+
+proof fn groups_can_be_sorted<Part>(groups: [Group<Part>]) {
+  claim is_strict_weak_order(groups, (a, b) => a.outscores(b))
+
+  prove every a in groups {
+    every b in groups {
+      every c in groups { not a.outscores(c) or a.outscores(b) or b.outscores(c) }
+    }
+  } by {
+    tally.scores_are_ordered(a.tally, b.tally, c.tally)
+  }
+}
+
+// A stable sort by score ranks groups that were in order of their first parts.
+proof fn Evidence.sorting_ranks(
+  self,
+  unsorted: [Group<Part>],
+  groups: [Group<Part>],
+  before: fn(Part, Part) -> Bool,
+) {
+  require @is_grouping(unsorted, before)
+  require every j in 0..unsorted.size {
+    every i in 0..j { starts_before(unsorted[i], unsorted[j], before) }
+  }
+
+  require groups.sorted((a, b) => a.outscores(b))
+  require keeps_ties(groups, unsorted, (a, b) => a.outscores(b))
+  claim @is_ranking(groups, before)
+
+  prove @is_grouping(groups, before)
+  prove every j in 0..groups.size {
+    every i in 0..j { ranks_above(groups[i], groups[j], before) }
+  } by {
+    tied_items_kept_order(groups, unsorted, i, j, (a, b) => a.outscores(b))
+  }
+}
+
+// A ranking by the parts' positions in a list is also one by any order that the list is sorted in.
+proof fn Evidence.ranks_by_any_order_of(
+  self,
+  parts: [Part],
+  groups: [Group<Part>],
+  before: fn(Part, Part) -> Bool,
+) {
+  require @is_listed_by(parts), parts.strictly_sorted(before)
+  require @is_ranking(groups, (a, b) => is_earlier(parts, a, b))
+  claim @is_ranking(groups, before)
+
+  prove every a in parts {
+    every b in parts {
+      if is_earlier(parts, a, b) { before(a, b) and not before(b, a) }
+    }
+  }
+
+  prove every group in groups {
+    every part in group.parts { parts.has(part) }
+  }
+
+  prove every group in groups { group.parts.strictly_sorted(before) }
+}
