@@ -2,7 +2,7 @@
 
 pub module
 
-part ranking, ranking_rules, saving, proofs/ranking
+part ranking, ranking_rules, saving, proofs/ranking, proofs/uniqueness
 
 import ./labels { Label, Relabeling, unseen }
 import ./tally { is_sum }

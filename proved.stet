@@ -1,9 +1,99 @@
-// This file is only here for its proofs, and the package's users can't import it.
-import ./ochiai { Evidence, Group }
+// The package's laws, stated about the runs themselves, which the package doesn't keep. This file
+// is only here for its proofs, and users can't import it.
+import ./ochiai { Evidence, Group, Outcome, TooManyRuns }
+
+pub data Run { parts: List<Int>, outcome: Outcome }
+
+// True if the evidence says just what these runs do.
+pub spec fn describes(evidence: Evidence<Int>, runs: [Run]) -> Bool {
+  evidence.total.failed == runs.count(run => run.outcome == :failed)
+    and evidence.total.passed == runs.count(run => run.outcome == :passed)
+    and (every part: Int {
+      evidence.tally_of(part).failed
+          == runs.count(run => run.outcome == :failed and run.parts.has(part))
+        and evidence.tally_of(part).passed
+          == runs.count(run => run.outcome == :passed and run.parts.has(part))
+    })
+    and every a: Int {
+      every b: Int {
+        evidence.separates(a, b) == runs.any(run => run.parts.has(a) != run.parts.has(b))
+      }
+    }
+}
+
+// Recording runs one at a time gives evidence that describes them.
+pub fn evidence_of(runs: [Run]) -> Evidence<Int> fails TooManyRuns {
+  claim succeeds and describes(result, runs)
+
+  var evidence = Evidence<Int>.new()
+  for at, run in runs {
+    invariant describes(evidence, runs[..at]) and evidence.total.runs() == at
+
+    evidence.record(run.parts, run.outcome)
+  }
+
+  evidence
+}
+
+// Merged evidence describes the runs of both sides, however each side was put together.
+pub fn merge_batches(
+  edit ours: Evidence<Int>,
+  theirs: Evidence<Int>,
+  our_runs: [Run],
+  their_runs: [Run],
+) fails TooManyRuns {
+  proved require describes(ours, our_runs), describes(theirs, their_runs)
+  claim succeeds and describes(ours, our_runs + their_runs)
+
+  ours.merge(theirs)
+}
+
+// Evidence of the same runs, in any order, gives the same ranking.
+pub proof fn order_is_ignored(a: Evidence<Int>, b: Evidence<Int>, runs: [Run], shuffled: [Run]) {
+  require describes(a, runs), describes(b, shuffled), is_permutation(runs, shuffled)
+  claim a.ranking() == b.ranking()
+
+  prove a.agrees_with(b)
+
+  if a.ranking() is some(ours) and b.ranking() is some(theirs) {
+    a.rankings_agree(b, ours, theirs, (x, y) => x < y)
+  }
+}
+
+// No part is blamed twice, or left out, or blamed without having been in a run.
+pub proof fn each_part_is_ranked_once(evidence: Evidence<Int>, runs: [Run], part: Int) {
+  require describes(evidence, runs)
+  claim if evidence.ranking() is some(groups) {
+    groups.any(group => group.parts.has(part)) == runs.any(run => run.parts.has(part))
+  }
+
+  claim if evidence.ranking() is some(groups) {
+    every j in 0..groups.size {
+      every i in 0..j {
+        not (groups[i].parts.has(part) and groups[j].parts.has(part))
+      }
+    }
+  }
+
+  if runs.first_where(run => run.parts.has(part)) is some(run) {
+    prove evidence.tally_of(part).runs() > 0 by { cases run.outcome }
+  }
+
+  if evidence.ranking() is some(groups) {
+    evidence.groups_are_disjoint(groups, part, (a, b) => a < b)
+  }
+}
+
+// A part that was in no failure is never put above one that was.
+pub proof fn the_innocent_come_last(evidence: Evidence<Int>) {
+  claim if evidence.ranking() is some(groups) {
+    every j in 0..groups.size {
+      every i in 0..j { groups[i].tally.failed > 0 or groups[j].tally.failed == 0 }
+    }
+  }
+}
 
 // Generic code is proved only for the types and keys that something calls it with.
-pub fn rank_numbers(evidence: Evidence<Int>) -> List<Group<Int>>? { evidence.ranking() }
-
 pub fn rank_names(evidence: Evidence<Text>) -> List<Group<Text>>? { evidence.ranking() }
 
 pub fn rank_names_by_size(evidence: Evidence<Text>) -> List<Group<Text>>? {

@@ -1,0 +1,95 @@
+// Shows that the rules in ranking_rules.stet leave no freedom: they allow just one ranking.
+
+part of ochiai
+
+// True if nothing that a user can ask about the runs tells these apart. Their labels, and the order
+// of their maps, may differ.
+pub spec fn Evidence.agrees_with(self, other: Evidence<Part>) -> Bool {
+  @total == other.total
+    and (every part: Part { @tally_of(part) == other.tally_of(part) })
+    and every a: Part {
+      every b: Part { @separates(a, b) == other.separates(a, b) }
+    }
+}
+
+pub proof fn Evidence.rankings_agree(
+  self,
+  other: Evidence<Part>,
+  ours: [Group<Part>],
+  theirs: [Group<Part>],
+  before: fn(Part, Part) -> Bool,
+) {
+  require @agrees_with(other), @is_ranking(ours, before), other.is_ranking(theirs, before)
+  require every a: Part {
+    every b: Part { not (before(a, b) and before(b, a)) }
+  }
+
+  claim ours == theirs
+
+  prove every group in theirs { @is_group(group) }
+  prove @is_grouping(theirs, before)
+  prove every group in ours { theirs.has(group) } by { @grouping_has(theirs, group, before) }
+  prove every group in theirs { ours.has(group) } by { @grouping_has(ours, group, before) }
+
+  same_members_sorted(ours, theirs, (a, b) => ranks_above(a, b, before))
+}
+
+// A grouping has every whole group, since it has one with the same first part.
+proof fn Evidence.grouping_has(
+  self,
+  groups: [Group<Part>],
+  group: Group<Part>,
+  before: fn(Part, Part) -> Bool,
+) {
+  require @is_grouping(groups, before), @is_group(group), group.parts.strictly_sorted(before)
+  claim groups.has(group)
+
+  first = group.parts[0]
+  prove @tally_of(first).runs() > 0
+  if groups.first_where(each => each.parts.has(first)) is some(found) {
+    @same_group(found, group, first, before)
+  }
+}
+
+// Two groups that shared a part would be the same group, and no group ranks above itself.
+pub proof fn Evidence.groups_are_disjoint(
+  self,
+  groups: [Group<Part>],
+  part: Part,
+  before: fn(Part, Part) -> Bool,
+) {
+  require @is_ranking(groups, before)
+  require every a: Part { not before(a, a) }
+  claim every j in 0..groups.size {
+    every i in 0..j {
+      not (groups[i].parts.has(part) and groups[j].parts.has(part))
+    }
+  }
+
+  prove every a in groups {
+    every b in groups {
+      if a.parts.has(part) and b.parts.has(part) { a == b }
+    }
+  } by {
+    @same_group(a, b, part, before)
+  }
+}
+
+proof fn Evidence.same_group(
+  self,
+  a: Group<Part>,
+  b: Group<Part>,
+  part: Part,
+  before: fn(Part, Part) -> Bool,
+) {
+  require @is_group(a),
+    a.parts.strictly_sorted(before),
+    @is_group(b),
+    b.parts.strictly_sorted(before)
+  claim if a.parts.has(part) and b.parts.has(part) { a == b }
+
+  if a.parts.has(part) and b.parts.has(part) {
+    prove every other: Part { a.parts.has(other) == b.parts.has(other) }
+    same_members_sorted(a.parts, b.parts, before)
+  }
+}
