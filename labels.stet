@@ -32,4 +32,6 @@ pub fn Relabeling.label_for(edit self, earlier: Label, added: Label) -> Label {
 }
 
 // Labels grow by at most one for each part that's visited, so they last for centuries of work.
-pub fn Relabeling.first_unused(self) -> Label { @first + @fresh.size }
+pub fn Relabeling.first_unused(self) -> Label {
+  @first.checked_add(@fresh.size) else panic("fewer than 2^63 labels are ever given out")
+}

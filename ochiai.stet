@@ -2,6 +2,8 @@
 
 pub module
 
+must only panic explicitly
+
 part ranking, ranking_rules, saving, proofs/ranking, proofs/uniqueness
 
 import ./labels { Label, Relabeling, unseen }
