@@ -76,7 +76,7 @@ pub proof fn each_part_is_ranked_once(evidence: Evidence<Int>, runs: [Run], part
   }
 
   if runs.first_where(run => run.parts.has(part)) is some(run) {
-    prove evidence.tally_of(part).runs() > 0 by { cases run.outcome }
+    prove evidence.tally_of(part).runs() > 0
   }
 
   if evidence.ranking() is some(groups) {

@@ -26,7 +26,6 @@ pub fn Evidence.ranking<Part: Key + Copy + Owned + Ordered>(self) -> List<Group<
 
   var parts = @histories.keys()
   parts.sort()
-  prove parts.strictly_sorted((a, b) => a < b)
   ranking = @ranked(parts)
   proof if ranking is some(groups) { @ranks_by_any_order_of(parts, groups, (a, b) => a < b) }
   ranking

@@ -100,8 +100,4 @@ pub proof fn scores_are_ordered(a: Tally, b: Tally, c: Tally) {
 proof fn fractions_are_ordered(a: Int, x: Int, b: Int, y: Int, c: Int, z: Int) {
   require x > 0, y > 0, z > 0, a * y <= b * x, b * z <= c * y
   claim a * z <= c * x
-
-  mul_monotonic(a * y, b * x, z)
-  mul_monotonic(b * z, c * y, x)
-  if a * z > c * x { mul_monotonic(c * x + 1, a * z, y) }
 }

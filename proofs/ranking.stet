@@ -30,7 +30,6 @@ proof fn Evidence.sorting_ranks(
   require keeps_ties(groups, unsorted, (a, b) => a.outscores(b))
   claim @is_ranking(groups, before)
 
-  prove @is_grouping(groups, before)
   prove every j in 0..groups.size {
     every i in 0..j { ranks_above(groups[i], groups[j], before) }
   } by {

@@ -26,9 +26,10 @@ pub proof fn Evidence.rankings_agree(
 
   claim ours == theirs
 
-  prove every group in theirs { @is_group(group) }
-  prove @is_grouping(theirs, before)
+  // The two have the same groups, and both are strictly sorted.
   prove every group in ours { theirs.has(group) } by { @grouping_has(theirs, group, before) }
+
+  // The prover can find this direction itself, but the argument needs both.
   prove every group in theirs { ours.has(group) } by { @grouping_has(ours, group, before) }
 
   same_members_sorted(ours, theirs, (a, b) => ranks_above(a, b, before))
@@ -45,7 +46,6 @@ proof fn Evidence.grouping_has(
   claim groups.has(group)
 
   first = group.parts[0]
-  prove @tally_of(first).runs() > 0
   if groups.first_where(each => each.parts.has(first)) is some(found) {
     @same_group(found, group, first, before)
   }
@@ -88,8 +88,5 @@ proof fn Evidence.same_group(
     b.parts.strictly_sorted(before)
   claim if a.parts.has(part) and b.parts.has(part) { a == b }
 
-  if a.parts.has(part) and b.parts.has(part) {
-    prove every other: Part { a.parts.has(other) == b.parts.has(other) }
-    same_members_sorted(a.parts, b.parts, before)
-  }
+  if a.parts.has(part) and b.parts.has(part) { same_members_sorted(a.parts, b.parts, before) }
 }
