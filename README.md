@@ -1,3 +1,87 @@
 # ochiai
 
-Ranks program parts, flags or inputs by their association with failing runs.
+Ranks program parts, flags or inputs by their association with failing runs, and groups those that
+the evidence can't tell apart. The ranking is the same however the runs are ordered, split into
+batches or merged.
+
+Add it to a Stet project with `stet add PATH/TO/THIS/FOLDER debug/ochiai`.
+
+```stet
+import debug/ochiai { Evidence }
+
+fn main() {
+  var evidence = Evidence<Text>.new()
+  evidence.record(["parse", "cache", "evict"], :failed)
+  evidence.record(["parse", "render"], :passed)
+  evidence.record(["parse", "cache", "evict", "render"], :failed)
+
+  groups = evidence.ranking() else {
+    Console.print("Nothing has failed.")
+    return
+  }
+
+  for group in groups { Console.print("{group.score().to_fixed(2)} {group.parts.join(", ")}") }
+}
+```
+```text
+1.00 cache, evict
+0.82 parse
+0.50 render
+```
+
+A part's score is `its failed runs / sqrt(all failed runs * its runs)`, from 0 to 1. A high score
+shows association, and doesn't prove cause. Here no run had `cache` without `evict`, so it would take
+such a run to choose between them. demo/main.stet shows a factory that merges two shifts' evidence.
+
+## Calls
+
+| On an `Evidence<Part>` | What it does |
+|-|-|
+| `record(parts, outcome, times = 1)` | Adds a run that `:passed` or `:failed`, or `times` such runs. A part that's listed twice counts once. |
+| `merge(other)` | Adds all the runs of other evidence. Merging a batch twice counts it twice. |
+| `ranking()` | Returns the groups, highest score first, or none if no run has failed. A group's parts are in `<` order, and groups that tie are in order of their first parts. |
+| `ranking_by(key)` | The same, with the parts ordered by a key, as in `flag => flag.name`. It fails with `AmbiguousOrder` if the key doesn't put two parts in order. |
+| `total`, `tally_of(part)` | How many runs `failed` and `passed`, in all or with that part. |
+| `separates(a, b)` | Whether some run had one of these parts and not the other. |
+
+A `Group` has its `parts`, their `tally` and a `score()` for display. Two very close scores can round
+to one float, so `a.outscores(b)` gives the exact comparison.
+
+- **Parts** can be of any type that can be a Map's key, such as numbers, text, tuples, records and
+  variants. `ranking` needs `<` too, which a record gets from `is Ordered`. For a float, record
+  `x.bits()` and use `ranking_by(F64.from_bits)`.
+- **Counts** are exact up to 2^63 - 1 runs in all. Past that, `record` and `merge` fail with
+  `TooManyRuns` and change nothing.
+- **Batches from other processes** can travel as JSON or bytes: write `json.encode(evidence)`, read
+  `json.decode<Evidence<Text>>(saved)`, and merge.
+- **Cost.** The runs aren't kept, so memory grows only with the number of different parts. `record`
+  takes time for the parts of that run, `merge` for those of `other`, and a ranking sorts all the
+  parts. With a million parts, recording 2,000 runs of 10,000 parts each took about 1 s, and ranking
+  them 0.15 s (test/large.stet).
+
+## What's proved
+
+- After any recording and merging, the counts are those of the runs, and two parts are separated
+  exactly when some run had one without the other. So more evidence never joins two groups.
+- Evidence of the same runs gives the same `ranking()`, in whatever order or batches they came.
+- There's a ranking exactly when some run has failed. It has each part that was in a run, once, with
+  its counts, in a group with just the parts that no run separates from it.
+- Groups are in exact order of Ochiai score, for all counts. Ties, and the parts in a group, follow
+  the user's order. A part that was in no failure never comes above one that was.
+- `record` and `merge` fail exactly when there would be too many runs, and then change nothing.
+- `ranking_by` fails exactly when two parts have the same key.
+- The package's own indexes and arithmetic never go out of range.
+
+Generic code is proved for particular types. The laws about lists of runs, in proved.stet, are for
+parts that are Ints. The claims on `ranking` are for Int and Text, and those on `ranking_by` are for
+Text with one Int key.
+
+## What's only tested, or checked at run time
+
+The tests compare the package with a plain model that keeps every run. They're all that covers other
+types of part, other keys, the float from `score()`, and that saved evidence reads back the same.
+
+Reading saved evidence refuses a repeated part and counts that are out of range, but it can't tell
+whether the runs really happened. Three internal assumptions are checked at run time, and would panic:
+that no part has more runs than the total, that a score is finite, and that fewer than 2^63 labels are
+used to track the groups, which would take centuries of work.
