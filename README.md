@@ -56,8 +56,8 @@ to one float, so `a.outscores(b)` gives the exact comparison.
   `json.decode<Evidence<Text>>(saved)`, and merge.
 - **Cost.** The runs aren't kept, so memory grows only with the number of different parts. `record`
   takes time for the parts of that run, `merge` for those of `other`, and a ranking sorts all the
-  parts. With a million parts, recording 2,000 runs of 10,000 parts each took about 1 s, and ranking
-  them 0.15 s (test/large.stet).
+  parts. With a million parts, recording 2,000 runs of 10,000 parts each took 1 to 1.5 s, and
+  ranking them 0.15 s (test/large.stet).
 
 ## What's proved
 
