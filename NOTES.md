@@ -25,3 +25,5 @@
 - `ranking_by` refuses a bad key even while nothing has failed.
 - Saved evidence lists parts in the order that they arrived, so the same runs in another order may be
   saved as different text. It gives the same ranking.
+- Saved evidence has to give both counts of every tally, even a 0. If one is missing or misspelt, the
+  whole batch is refused. Other fields that the package doesn't know are skipped.

@@ -6,8 +6,18 @@ part of ochiai
 import bytes { Bytes }
 import json { Json }
 
-pub data SavedEvidence<Part> { total: Tally, groups: List<SavedGroup<Part>> }
-pub data SavedGroup<Part> { parts: List<Part>, tally: Tally }
+pub data SavedEvidence<Part> { total: SavedTally, groups: List<SavedGroup<Part>> }
+pub data SavedGroup<Part> { parts: List<Part>, tally: SavedTally }
+
+// A Tally without its defaults. With them, a count that was missing or misspelt would be read as 0,
+// which could clear the part that's at fault.
+pub data SavedTally { failed: Count, passed: Count } where failed <= tally.max_runs - passed
+
+fn SavedTally.new(counts: Tally) -> SavedTally {
+  SavedTally { failed: counts.failed, passed: counts.passed }
+}
+
+fn SavedTally.counts(self) -> Tally { Tally { failed: @failed, passed: @passed } }
 
 pub SavedEvidence<Part: Json> is Json
 pub SavedEvidence<Part: Bytes<For>> is Bytes
@@ -18,23 +28,28 @@ pub Evidence<Part: Key + Copy + Owned> is StandIn {
   fn stand_in(self) -> SavedEvidence<Part> {
     groups = @grouped(@histories.keys())
     SavedEvidence {
-      total: @total,
-      groups: groups.map(group => SavedGroup { parts: group.parts, tally: group.tally }),
+      total: SavedTally(@total),
+      groups: groups.map(group => SavedGroup {
+        parts: group.parts,
+        tally: SavedTally(group.tally),
+      }),
     }
   }
 
   fn from_stand_in(take saved: SavedEvidence<Part>) -> Evidence<Part>? {
+    total = saved.total.counts()
     var histories = Map<Part, History>(), label = unseen + 1
     for group in saved.groups {
-      if group.tally.runs() == 0 or not group.tally.is_within(saved.total) { return none }
+      counts = group.tally.counts()
+      if counts.runs() == 0 or not counts.is_within(total) { return none }
       for part in group.parts {
         if histories.has(part) { return none }
-        histories[part] = History { tally: group.tally, label }
+        histories[part] = History { tally: counts, label }
       }
 
       label += 1
     }
 
-    Evidence { total: saved.total, histories, next_label: label }
+    Evidence { total, histories, next_label: label }
   }
 }
