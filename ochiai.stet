@@ -4,7 +4,7 @@ pub module
 
 must only panic explicitly
 
-part ranking, ranking_rules, saving, proofs/ranking, proofs/uniqueness
+part ranking, ranking_rules, saving, saving_rules, proofs/ranking, proofs/saving, proofs/uniqueness
 
 import ./labels { Label, Relabeling, unseen }
 import ./tally { is_sum }

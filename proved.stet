@@ -1,6 +1,8 @@
 // The package's laws, stated about the runs themselves, which the package doesn't keep. This file
 // is only here for its proofs, and users can't import it.
-import ./ochiai { Evidence, Group, Outcome, TooManyRuns }
+import bytes { Bytes }
+import json { Json }
+import ./ochiai { Evidence, Group, Outcome, SavedEvidence, TooManyRuns }
 
 pub data Run { parts: List<Int>, outcome: Outcome }
 
@@ -46,6 +48,35 @@ pub fn merge_batches(
   claim succeeds and describes(ours, our_runs + their_runs)
 
   ours.merge(theirs)
+}
+
+// Evidence that's saved always loads, with the same counts and groups.
+//
+// `json.encode` and `json.decode` call `stand_in` and `from_stand_in` themselves. These laws spell
+// those calls out, since the formats' own laws don't cover a stand-in that drops something, as ours
+// drops the labels.
+fn via_json<Part: Key + Copy + Owned + Json>(evidence: Evidence<Part>) -> Evidence<Part>? {
+  claim result is some(loaded) and loaded.agrees_with(evidence)
+
+  saved = json.encode(evidence.stand_in())
+  Evidence.from_stand_in(try json.try_decode<SavedEvidence<Part>>(saved))
+}
+
+fn via_bytes<Part: Key + Copy + Owned + Bytes<bytes.Anywhere>>(
+  evidence: Evidence<Part>,
+) -> Evidence<Part>? {
+  claim result is some(loaded) and loaded.agrees_with(evidence)
+
+  saved = bytes.encode(evidence.stand_in())
+  Evidence.from_stand_in(try bytes.try_decode<SavedEvidence<Part>>(saved))
+}
+
+// So a batch that crosses processes still describes its runs, and the other laws here cover it.
+pub fn send_batch(batch: Evidence<Int>, runs: [Run], as_json: Bool) -> Evidence<Int>? {
+  proved require describes(batch, runs)
+  claim result is some(received) and describes(received, runs)
+
+  if as_json { via_json(batch) } else { via_bytes(batch) }
 }
 
 // Evidence of the same runs, in any order, gives the same ranking.
@@ -98,4 +129,8 @@ pub fn rank_names(evidence: Evidence<Text>) -> List<Group<Text>>? { evidence.ran
 
 pub fn rank_names_by_size(evidence: Evidence<Text>) -> List<Group<Text>>? {
   evidence.ranking_by(name => name.size)
+}
+
+pub fn send_names(batch: Evidence<Text>, as_json: Bool) -> Evidence<Text>? {
+  if as_json { via_json(batch) } else { via_bytes(batch) }
 }

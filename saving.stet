@@ -26,6 +26,8 @@ pub Evidence<Part: Key + Copy + Owned> is StandIn {
   rejection = "must list each part once, with at least one run and no more than the total"
 
   fn stand_in(self) -> SavedEvidence<Part> {
+    claim result.is_valid() and @is_saved_as(result)
+
     groups = @grouped(@histories.keys())
     SavedEvidence {
       total: SavedTally(@total),
@@ -37,12 +39,23 @@ pub Evidence<Part: Key + Copy + Owned> is StandIn {
   }
 
   fn from_stand_in(take saved: SavedEvidence<Part>) -> Evidence<Part>? {
+    claim never panics
+    claim (result is not none) == saved.is_valid()
+    claim if result is some(evidence) { evidence.is_saved_as(saved) }
+
     total = saved.total.counts()
     var histories = Map<Part, History>(), label = unseen + 1
-    for group in saved.groups {
+    for index, group in saved.groups {
+      invariant label == index + 1
+      invariant every done in saved.groups[..index] { done.is_valid(saved.total) }
+      invariant is_loaded(histories, saved.groups, index, [])
+
       counts = group.tally.counts()
       if counts.runs() == 0 or not counts.is_within(total) { return none }
-      for part in group.parts {
+      for at, part in group.parts {
+        invariant is_loaded(histories, saved.groups, index, group.parts[..at])
+        invariant has_no_repeats(group.parts[..at])
+
         if histories.has(part) { return none }
         histories[part] = History { tally: counts, label }
       }
