@@ -22,6 +22,8 @@ pub spec fn Relabeling.has_given(self, earlier: Label, added: Label, label: Labe
   @fresh.get((earlier, added)) == label
 }
 
+pub spec fn Relabeling.count_given(self) -> Int { @fresh.size }
+
 // `first` has to be above every label that's in use.
 pub fn Relabeling.new(first: Label) -> Relabeling { Relabeling { first, fresh: Map() } }
 

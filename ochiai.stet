@@ -73,6 +73,10 @@ pub fn Evidence.record(edit self, parts: [Part], outcome: Outcome, times: Count 
   spec failures = if outcome == :failed { times } else { 0 }
   spec passes = if outcome == :passed { times } else { 0 }
 
+  // It could only panic by running out of labels, and it uses at most one for each part.
+  claim never panics except [Relabeling.first_unused]
+  claim @next_label <= old @next_label + parts.size
+
   claim fails == (old @total.runs() + times >= 1 << 63)
   claim if fails { identical(self, old self) }
   claim if succeeds {
@@ -110,7 +114,7 @@ pub fn Evidence.record(edit self, parts: [Part], outcome: Outcome, times: Count 
   in_these_runs = History { tally: added, label: unseen + 1 }
   var relabeling = Relabeling(@next_label)
   for at, part in parts {
-    invariant relabeling.first == old @next_label
+    invariant relabeling.first == old @next_label and relabeling.count_given() <= at
     invariant every other: Part {
       if parts[..at].has(other) {
         is_extended(@histories.get(other), (old self).history_of(other), in_these_runs, relabeling)
@@ -130,6 +134,9 @@ pub fn Evidence.record(edit self, parts: [Part], outcome: Outcome, times: Count 
 // Adds all the runs of other evidence, as if each had been recorded here. Runs have no identity, so
 // one that's in both counts twice. If it fails, nothing has changed.
 pub fn Evidence.merge(edit self, other: Evidence<Part>) fails TooManyRuns {
+  claim never panics except [Relabeling.first_unused]
+  claim @next_label <= old @next_label + other.histories.size
+
   claim fails == (old @total.runs() + other.total.runs() >= 1 << 63)
   claim if fails { identical(self, old self) }
   claim if succeeds { is_sum(@total, old @total, other.total) }
@@ -152,6 +159,7 @@ pub fn Evidence.merge(edit self, other: Evidence<Part>) fails TooManyRuns {
   var relabeling = Relabeling(@next_label)
   for part, added in other.histories {
     invariant relabeling.first == old @next_label
+    invariant relabeling.count_given() <= other.histories.size - _rest.size()
     invariant every each: Part {
       if other.histories.has(each) and not _rest.has(each) {
         is_extended(

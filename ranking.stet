@@ -21,6 +21,7 @@ pub fn Group.outscores(self, other: Group<Part>) -> Bool { @tally.outscores(othe
 //
 // Returns none if no run has failed, since every score would then be 0 / 0.
 pub fn Evidence.ranking<Part: Key + Copy + Owned + Ordered>(self) -> List<Group<Part>>? {
+  claim never panics
   claim (result is none) == (@total.failed == 0)
   claim if result is some(groups) { @is_ranking(groups, (a, b) => a < b) }
 
@@ -48,6 +49,7 @@ pub fn Evidence.ranking_by<Part: Key + Copy + Owned, K: Ordered>(
   self,
   key: pure fn(Part) -> K,
 ) -> List<Group<Part>>? fails AmbiguousOrder<Part> {
+  claim never panics
   claim succeeds == @has_no_ties((a, b) => key(a) < key(b))
   claim if succeeds { (result is none) == (@total.failed == 0) }
   claim if succeeds and result is some(groups) { @is_ranking(groups, (a, b) => key(a) < key(b)) }

@@ -26,6 +26,7 @@ pub Evidence<Part: Key + Copy + Owned> is StandIn {
   rejection = "must list each part once, with at least one run and no more than the total"
 
   fn stand_in(self) -> SavedEvidence<Part> {
+    claim never panics
     claim result.is_valid() and @is_saved_as(result)
 
     groups = @grouped(@histories.keys())
