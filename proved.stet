@@ -91,6 +91,43 @@ pub proof fn order_is_ignored(a: Evidence<Int>, b: Evidence<Int>, runs: [Run], s
   }
 }
 
+// A key for `ranking_by`. Evidence has only so many parts, so any key that gives an Int does the
+// same as some Map.
+fn place_in(places: Map<Int, Int>, part: Int) -> Int { places.get(part) else 0 }
+
+// Under any key, evidence of the same runs is refused alike, or else gives the same ranking.
+pub fn order_is_ignored_by_any_key(
+  a: Evidence<Int>,
+  b: Evidence<Int>,
+  runs: [Run],
+  shuffled: [Run],
+  places: Map<Int, Int>,
+) -> Bool {
+  proved require describes(a, runs), describes(b, shuffled), is_permutation(runs, shuffled)
+  claim result
+
+  prove a.agrees_with(b)
+  proof a.ties_agree(b, (x, y) => place_in(places, x) < place_in(places, y))
+
+  ours = a.ranking_by(part => place_in(places, part)) catch _ {
+    _ = b.ranking_by(part => place_in(places, part)) catch _ { return true }
+    return false
+  }
+
+  theirs = b.ranking_by(part => place_in(places, part)) catch _ { return false }
+
+  proof if ours is some(our_groups) and theirs is some(their_groups) {
+    a.rankings_agree(
+      b,
+      our_groups,
+      their_groups,
+      (x, y) => place_in(places, x) < place_in(places, y),
+    )
+  }
+
+  ours == theirs
+}
+
 // No part is blamed twice, or left out, or blamed without having been in a run.
 pub proof fn each_part_is_ranked_once(evidence: Evidence<Int>, runs: [Run], part: Int) {
   require describes(evidence, runs)

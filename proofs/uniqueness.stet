@@ -35,6 +35,16 @@ pub proof fn Evidence.rankings_agree(
   same_members_sorted(ours, theirs, (a, b) => ranks_above(a, b, before))
 }
 
+// Evidence that agrees has the same parts, so an order leaves ties in both or in neither.
+pub proof fn Evidence.ties_agree(self, other: Evidence<Part>, before: fn(Part, Part) -> Bool) {
+  require @agrees_with(other)
+  claim @has_no_ties(before) == other.has_no_ties(before)
+
+  prove every part: Part { @histories.has(part) == other.histories.has(part) } by {
+    prove @tally_of(part) == other.tally_of(part)
+  }
+}
+
 // A grouping has every whole group, since it has one with the same first part.
 proof fn Evidence.grouping_has(
   self,
