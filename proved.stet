@@ -37,6 +37,16 @@ pub fn evidence_of(runs: [Run]) -> Evidence<Int> fails TooManyRuns {
   evidence
 }
 
+// Recording with `times` is the same as recording that many runs, including none. It works on any
+// evidence that describes its runs, such as some that was merged or loaded.
+pub fn record_repeats(edit evidence: Evidence<Int>, runs: [Run], run: Run, repeats: [Run])
+    fails TooManyRuns {
+  proved require describes(evidence, runs), every repeat in repeats { repeat == run }
+  claim succeeds and describes(evidence, runs + repeats)
+
+  evidence.record(run.parts, run.outcome, times: repeats.size)
+}
+
 // Merged evidence describes the runs of both sides, however each side was put together.
 pub fn merge_batches(
   edit ours: Evidence<Int>,
