@@ -3,6 +3,7 @@
 import bytes { Bytes }
 import json { Json }
 import ./ochiai { Evidence, Group, Outcome, SavedEvidence, TooManyRuns }
+import ./tally
 
 pub data Run { parts: List<Int>, outcome: Outcome }
 
@@ -168,6 +169,22 @@ pub proof fn the_innocent_come_last(evidence: Evidence<Int>) {
     every j in 0..groups.size {
       every i in 0..j { groups[i].tally.failed > 0 or groups[j].tally.failed == 0 }
     }
+  }
+}
+
+// A group is only put above one that was in a failure if it has more failures, fewer passes or just
+// the same counts. This doesn't depend on how the formula is written down.
+pub proof fn worse_counts_come_first(evidence: Evidence<Int>, i: Int, j: Int) {
+  claim if evidence.ranking() is some(groups) and 0 <= i < j < groups.size {
+    (above, below) = (groups[i].tally, groups[j].tally)
+    below.failed == 0
+      or above.failed > below.failed
+      or above.passed < below.passed
+      or above == below
+  }
+
+  if evidence.ranking() is some(groups) and 0 <= i < j < groups.size {
+    tally.worse_counts_outscore(groups[j].tally, groups[i].tally)
   }
 }
 

@@ -14,7 +14,13 @@ pub data Group<Part> {
 pub fn Group.score(self) -> F64 { @tally.score(@all_failures) }
 
 // Returns true if this group has a strictly higher score than another in the same ranking.
-pub fn Group.outscores(self, other: Group<Part>) -> Bool { @tally.outscores(other.tally) }
+pub fn Group.outscores(self, other: Group<Part>) -> Bool {
+  claim if @all_failures > 0 {
+    result == tally.has_higher_score(@tally, other.tally, @all_failures)
+  }
+
+  @tally.outscores(other.tally)
+}
 
 // Returns every part that has been in a run, in groups, from the highest score to the lowest. Each
 // group lists its parts in ascending order, and groups that tie are in order of their first parts.

@@ -96,6 +96,13 @@ pub proof fn scores_are_ordered(a: Tally, b: Tally, c: Tally) {
   }
 }
 
+// Among parts that were in a failure, more failures or fewer passes always give a higher score.
+pub proof fn worse_counts_outscore(a: Tally, b: Tally) {
+  claim if a.failed > 0 and a.failed >= b.failed and a.passed <= b.passed and a != b {
+    a.outscores(b)
+  }
+}
+
 // If a / x <= b / y <= c / z, then a / x <= c / z.
 proof fn fractions_are_ordered(a: Int, x: Int, b: Int, y: Int, c: Int, z: Int) {
   require x > 0, y > 0, z > 0, a * y <= b * x, b * z <= c * y
