@@ -1,5 +1,5 @@
 import ochiai { Evidence, Tally, TooManyRuns }
-import ./model { Part, Run, all_parts, evidence_of }
+import ./model { Part, Run, SmallRun, all_parts, evidence_of }
 
 test "parts stay together only if both batches kept them together" {
   var monday = Evidence<Text>.new(), tuesday = Evidence<Text>.new()
@@ -34,7 +34,7 @@ test "merging with itself doubles the counts, until they no longer fit" {
 }
 
 type Shard = Int where 0 <= it < 3
-type Step = record(Shard, Run) | merge(Shard, Shard)
+type Step = record(Shard, SmallRun) | merge(Shard, Shard)
 
 test "any mix of recording and merging agrees with the model" (steps: List<Step>) {
   var shards = List.filled(3, Evidence<Part>.new()), runs = List.filled(3, List<Run>())
@@ -57,7 +57,7 @@ test "any mix of recording and merging agrees with the model" (steps: List<Step>
   for at, shard in shards { expect shard.ranking() == model.ranking(runs[at]) }
 }
 
-test "batches give one ranking, whichever way they're merged" (batches: List<List<Run>>) {
+test "batches give one ranking, whichever way they're merged" (batches: List<List<SmallRun>>) {
   var forward = Evidence<Part>.new(), backward = Evidence<Part>.new()
   for batch in batches { forward.merge(evidence_of(batch)) }
   for batch in batches {
@@ -70,7 +70,7 @@ test "batches give one ranking, whichever way they're merged" (batches: List<Lis
   expect forward.ranking() == expected and backward.ranking() == expected
 }
 
-test "more evidence never joins two groups" (earlier: List<Run>, later: List<Run>) {
+test "more evidence never joins two groups" (earlier: List<SmallRun>, later: List<SmallRun>) {
   before = evidence_of(earlier)
   var after = copy before
   after.merge(evidence_of(later))

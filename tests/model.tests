@@ -1,12 +1,15 @@
 // A slow, plain model of SPEC.md, which keeps every run. It calls none of the package's logic.
-import ochiai { Evidence, Group, Outcome, Tally }
+import big
+import ochiai { Count, Evidence, Group, Outcome, Tally }
 
 // There are few parts, so that generated runs often overlap.
 pub type Part = Int where 0 <= it < 6
 pub const all_parts: List<Part> = [0, 1, 2, 3, 4, 5]
 
-pub type Times = Int where 0 <= it <= 3
-pub data Run { parts: List<Part>, outcome: Outcome, times: Times = 1 }
+pub data Run { parts: List<Part>, outcome: Outcome, times: Count = 1 }
+
+// Any list of these fits in one Evidence, and their scores often tie.
+pub type SmallRun = Run where it.times <= 3
 
 // Gives the runs to the real package.
 pub fn evidence_of(runs: [Run]) -> Evidence<Part> {
@@ -21,6 +24,9 @@ pub fn total(runs: [Run]) -> Tally {
     passed: runs.filter(run => run.outcome == :passed).sum(run => Int(run.times)),
   }
 }
+
+// True if one Evidence can hold all of these.
+pub fn fit(runs: [Run]) -> Bool { runs.sum(run => i128(run.times)) <= Int.max_value() }
 
 pub fn tally_of(runs: [Run], part: Part) -> Tally { total(runs.filter(run => run.parts.has(part))) }
 
@@ -47,14 +53,23 @@ pub fn ranking(runs: [Run], order: [Part] = all_parts) -> List<Group<Part>>? {
   groups
 }
 
-fn scores_higher(runs: [Run], a: Part, b: Part) -> Bool {
+pub fn scores_higher(runs: [Run], a: Part, b: Part) -> Bool {
   (a_top, a_bottom) = squared_score(runs, a)
   (b_top, b_bottom) = squared_score(runs, b)
-  a_top * b_bottom > b_top * a_bottom
+  a_top.mul(b_bottom).compare(b_top.mul(a_bottom)) > 0
 }
 
 // Returns the square of the Ochiai score, as a numerator and a denominator.
-fn squared_score(runs: [Run], part: Part) -> (Int, Int) {
+fn squared_score(runs: [Run], part: Part) -> (big.Integer, big.Integer) {
   Tally { failed, passed } = tally_of(runs, part)
-  (failed * failed, total(runs).failed * (failed + passed))
+  (
+    big.Integer.from_int(failed).pow(2),
+    big.Integer.from_int(total(runs).failed).mul_int(failed + passed),
+  )
+}
+
+// Returns the Ochiai score in plain floats, which round at each step.
+pub fn score(runs: [Run], part: Part) -> F64 {
+  Tally { failed, passed } = tally_of(runs, part)
+  F64(failed) / (F64(total(runs).failed) * F64(failed + passed)).sqrt()
 }

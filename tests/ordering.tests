@@ -1,6 +1,6 @@
 import ochiai { AmbiguousOrder, Evidence }
 import random
-import ./model { Run, all_parts, evidence_of }
+import ./model { SmallRun, all_parts, evidence_of }
 
 type Flag = verbose | inlining | cache
 
@@ -30,7 +30,7 @@ test "floats can be parts by their bits, but a NaN has no place in their order" 
   expect evidence.ranking_by(F64.from_bits) fails AmbiguousOrder { .. }
 }
 
-test "any order of the parts agrees with the model" (runs: List<Run>, seed: u64) {
+test "any order of the parts agrees with the model" (runs: List<SmallRun>, seed: u64) {
   var rng = random.new(seed), order = copy all_parts
   rng.shuffle(edit order)
   ranking = evidence_of(runs).ranking_by(part => order.find(part) else panic("all are listed"))

@@ -1,6 +1,6 @@
 import ochiai { Evidence, Tally }
 import random
-import ./model { Run, evidence_of }
+import ./model { SmallRun, evidence_of }
 
 // The middle of three numbers, from Jones and Harrold's papers. The fault is on line 7.
 test "the faulty line of mid() comes first" {
@@ -76,11 +76,11 @@ test "a part can be a record with its own order" {
   expect evidence.ranking() is some([group]) and group.parts == lines.reversed()
 }
 
-test "the ranking agrees with the model" (runs: List<Run>) {
+test "the ranking agrees with the model" (runs: List<SmallRun>) {
   expect evidence_of(runs).ranking() == model.ranking(runs)
 }
 
-test "the order of the runs, and of their parts, doesn't matter" (runs: List<Run>, seed: u64) {
+test "the order of the runs, and of their parts, doesn't matter" (runs: List<SmallRun>, seed: u64) {
   var rng = random.new(seed), shuffled = copy runs
   rng.shuffle(edit shuffled)
   for edit run in shuffled { rng.shuffle(edit run.parts) }

@@ -1,5 +1,5 @@
 import ochiai { Evidence, Tally, TooManyRuns }
-import ./model { Run, all_parts, evidence_of }
+import ./model { SmallRun, all_parts, evidence_of }
 
 test "a part that's listed twice counts once" {
   var evidence = Evidence<Text>.new()
@@ -44,7 +44,7 @@ test "runs that don't fit are refused, and change nothing" {
   expect "{TooManyRuns {}}" == "the evidence can't hold more than 9223372036854775807 runs"
 }
 
-test "counts and separations agree with the model" (runs: List<Run>) {
+test "counts and separations agree with the model" (runs: List<SmallRun>) {
   evidence = evidence_of(runs)
   expect evidence.total == model.total(runs)
   for a in all_parts {

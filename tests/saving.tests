@@ -2,7 +2,7 @@ import bytes { Bytes }
 import codec
 import json { Json }
 import ochiai { Evidence, Tally }
-import ./model { Part, Run, evidence_of }
+import ./model { Part, SmallRun, evidence_of }
 
 test "evidence is saved as its total and its groups" {
   var evidence = Evidence<Text>.new()
@@ -80,7 +80,11 @@ test "a saved total of too many runs is refused" {
   expect json.decode<Evidence<Text>>(saved) fails json.Error { .. }
 }
 
-test "evidence that's read back can be added to" (first: List<Run>, second: List<Run>, last: Run) {
+test "evidence that's read back can be added to" (
+  first: List<SmallRun>,
+  second: List<SmallRun>,
+  last: SmallRun,
+) {
   var evidence = json.decode<Evidence<Part>>(json.encode(evidence_of(first)))
   evidence.record(last.parts, last.outcome, last.times)
   sent = bytes.encode(evidence_of(second))

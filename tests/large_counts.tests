@@ -1,0 +1,131 @@
+// Takes counts of every size through recording, merging, saving and ranking together.
+import bytes
+import json
+import ochiai { Count, Evidence, Outcome, TooManyRuns }
+import ./model { Part, Run, all_parts }
+
+// Counts that are drawn evenly would seldom tie or meet the limit. So each test case has one large
+// unit, whose multiples tie. A few more runs then make a near tie, which no float could tell apart.
+type Unit = Int where 1 << 53 <= it <= 1 << 61
+type Few = Int where 0 <= it <= 3
+
+type Amount =
+  | few(Few)
+  | units(Few)
+  | exactly(Count)
+  | leaving(Few)  // As many as leave room for this many more.
+  | one_too_many
+
+type Shard = Int where 0 <= it < 3
+
+type Step =
+  | record(Shard, List<Part>, Outcome, Amount)
+  | merge(Shard, Shard)
+  | reload_json(Shard)
+  | reload_bytes(Shard)
+
+// Some evidence, beside the runs that it should describe.
+type Batch { evidence: Evidence<Part>, runs: List<Run> }
+
+fn Batch.new() -> Batch { Batch { evidence: Evidence.new(), runs: [] } }
+
+fn Batch.times_for(self, amount: Amount, unit: Unit) -> Count {
+  room = Int.max_value() - @runs.sum(run => Int(run.times))
+  match amount {
+    :few(count) => count
+    :units(count) => count * unit
+    :exactly(count) => count
+    :leaving(count) => max(room - count, 0)
+    :one_too_many => room.checked_add(1) else room  // No Count is too many for empty evidence.
+  }
+}
+
+fn Batch.record(edit self, run: Run) {
+  if model.fit(@runs + [run]) {
+    @evidence.record(run.parts, run.outcome, run.times)
+    @runs.push(run)
+  } else {
+    expect @evidence.record(run.parts, run.outcome, run.times) fails TooManyRuns {}
+  }
+}
+
+fn Batch.merge(edit self, other: Batch) {
+  if model.fit(@runs + other.runs) {
+    @evidence.merge(other.evidence)
+    @runs += other.runs
+  } else {
+    expect @evidence.merge(other.evidence) fails TooManyRuns {}
+  }
+}
+
+fn Batch.expect_model(self) {
+  expect @evidence.total == model.total(@runs)
+  for a in all_parts {
+    expect @evidence.tally_of(a) == model.tally_of(@runs, a)
+    for b in all_parts {
+      expect @evidence.separates(a, b) == model.separates(@runs, a, b)
+    }
+  }
+
+  expect @evidence.ranking() == model.ranking(@runs)
+  expect @evidence.ranking_by(part => -part) == model.ranking(@runs, all_parts.reversed())
+
+  groups = @evidence.ranking() else return
+  for a in groups {
+    // The model's roundings and the package's come to at most three of these between them.
+    expected = model.score(@runs, a.parts[0])
+    expect (a.score() - expected).abs() <= 3.0 * F64.epsilon() * expected
+
+    for b in groups {
+      is_higher = model.scores_higher(@runs, a.parts[0], b.parts[0])
+      expect a.outscores(b) == is_higher
+      if not is_higher { expect a.score() <= b.score() }
+    }
+  }
+}
+
+test "counts of any size agree with the model after every step" (steps: List<Step>, unit: Unit) {
+  var shards = List.filled(3, Batch.new())
+  for step in steps {
+    changed = match step {
+      :record(into, parts, outcome, amount) => {
+        times = shards[into].times_for(amount, unit)
+        shards[into].record(Run { parts, outcome, times })
+        into
+      }
+      // The source starts again, so that the model's lists don't keep doubling.
+      :merge(into, source) => {
+        merged = replace(edit shards[source], Batch.new())
+        shards[into].merge(merged)
+        into
+      }
+      :reload_json(at) => {
+        shards[at].evidence = json.decode<Evidence<Part>>(json.encode(shards[at].evidence))
+        at
+      }
+      :reload_bytes(at) => {
+        shards[at].evidence = bytes.try_decode<Evidence<Part>>(bytes.encode(shards[at].evidence))
+          else panic("it was just written")
+        at
+      }
+    }
+
+    shards[changed].expect_model()
+  }
+}
+
+// Scaling every count leaves each score as it was, so this keeps all the ties of a small case.
+test "a few runs settle the ties among very many" (
+  many: List<model.SmallRun>,
+  few: List<model.SmallRun>,
+  unit: Unit,
+) {
+  scale = unit / max(many.size, 1)
+  var batch = Batch.new(), late = Batch.new()
+  for run in many { batch.record(Run { ..run, times: run.times * scale }) }
+  batch.expect_model()
+
+  for run in few { late.record(run) }
+  batch.merge(late)
+  batch.expect_model()
+}
