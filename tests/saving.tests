@@ -1,7 +1,8 @@
 import bytes { Bytes }
 import codec
 import json { Json }
-import ochiai { Evidence, Tally }
+import ochiai { Count, Evidence, Outcome, Tally, TooManyRuns }
+import random
 import ./model { Part, SmallRun, evidence_of }
 
 test "evidence is saved as its total and its groups" {
@@ -61,6 +62,11 @@ test "a count that's missing or misspelt is refused, and isn't read as 0" {
   }
 }
 
+test "a field that the package doesn't know is skipped" {
+  saved = `{"host":"ci-3","total":{"failed":1,"passed":0,"skipped":4},"groups":[]}`
+  expect json.decode<Evidence<Text>>(saved).total == Tally { failed: 1 }
+}
+
 // What some other writer might send.
 data Batch<Counts> { total: Counts, groups: List<Counts> = [] }
 Batch<Counts: Bytes<For>> is Bytes
@@ -90,4 +96,69 @@ test "evidence that's read back can be added to" (
   sent = bytes.encode(evidence_of(second))
   evidence.merge(bytes.try_decode<Evidence<Part>>(sent) else panic("it was just written"))
   expect evidence.ranking() == model.ranking(first + second + [last])
+}
+
+// The proofs stop at `stand_in` and `from_stand_in`, so this makes the calls that a user would.
+fn expect_reads_back<P: Key + Copy + Owned + Json + Bytes<bytes.Anywhere>>(
+  evidence: Evidence<P>,
+  parts: [P],
+) {
+  from_json = json.decode<Evidence<P>>(json.encode(evidence))
+  from_bytes =
+    bytes.try_decode<Evidence<P>>(bytes.encode(evidence)) else panic("it was just written")
+  for loaded in [from_json, from_bytes] {
+    expect loaded.total == evidence.total
+    for a in parts {
+      expect loaded.tally_of(a) == evidence.tally_of(a)
+      expect parts.all(b => loaded.separates(a, b) == evidence.separates(a, b))
+    }
+  }
+}
+
+// Each run picks its parts by their positions in `parts`, so that runs overlap.
+data Picked { positions: List<Size>, outcome: Outcome, times: Count }
+
+fn expect_any_runs_read_back<P: Key + Copy + Owned + Json + Bytes<bytes.Anywhere>>(
+  parts: [P],
+  runs: [Picked],
+) {
+  if parts.is_empty() { return }
+  var evidence = Evidence<P>.new()
+  for run in runs {
+    // Runs that don't fit leave evidence that has to read back too.
+    evidence.record(
+      run.positions.map(at => parts[at % parts.size]),
+      run.outcome,
+      run.times,
+    ) catch TooManyRuns(_) {}
+  }
+
+  expect_reads_back(evidence, parts)
+}
+
+test "any text reads back, with any counts" (parts: List<Text>, runs: List<Picked>) {
+  expect_any_runs_read_back(parts, runs)
+}
+
+test "any number reads back, with any counts" (parts: List<Int>, runs: List<Picked>) {
+  expect_any_runs_read_back(parts, runs)
+}
+
+type Suspect = cache | flag(Text) | line(Text, u32) | input(List<u8>, Int?)
+Suspect is Json, Bytes
+
+test "a part of the user's own type reads back" (parts: List<Suspect>, runs: List<Picked>) {
+  expect_any_runs_read_back(parts, runs)
+}
+
+test "hundreds of groups read back" {
+  var rng = random.new(each(1, 2, 3)), evidence = Evidence<Text>.new()
+  parts = List.filled_by(600, number => "line {number}")
+  for number in 0..9 {
+    outcome: Outcome = if number % 3 == 0 { :failed } else { :passed }
+    evidence.record(parts.filter(_ => rng.below(2) == 0), outcome, times: 1 + rng.below(1 << 56))
+  }
+
+  expect evidence.ranking() is some(groups) and groups.size > 256
+  expect_reads_back(evidence, parts)
 }
