@@ -1,6 +1,6 @@
 import ochiai { AmbiguousOrder, Evidence }
 import random
-import ./model { SmallRun, all_parts, evidence_of }
+import ./model { Part, SmallRun, all_parts, evidence_of }
 
 type Flag = verbose | inlining | cache
 
@@ -18,6 +18,8 @@ test "a key that leaves two parts tied is refused, even before anything fails" {
   var evidence = Evidence<Text>.new()
   evidence.record(["lathe", "oven", "press"], each(:passed, :failed))
   expect evidence.ranking_by(name => name.size) fails AmbiguousOrder { a: "lathe", b: "press" }
+  expect "{AmbiguousOrder { a: "lathe", b: "press" }}"
+    == "the key doesn't put two different parts in order"
 }
 
 test "floats can be parts by their bits, but a NaN has no place in their order" {
@@ -35,4 +37,18 @@ test "any order of the parts agrees with the model" (runs: List<SmallRun>, seed:
   rng.shuffle(edit order)
   ranking = evidence_of(runs).ranking_by(part => order.find(part) else panic("all are listed"))
   expect ranking == model.ranking(runs, order)
+}
+
+test "any key is refused just when two of the parts tie, and names such a pair" (
+  runs: List<SmallRun>,
+  keys: [Part; 6],
+) {
+  seen = all_parts.filter(part => model.tally_of(runs, part).runs() > 0)
+  ranking = evidence_of(runs).ranking_by(part => keys[part]) catch AmbiguousOrder(tie) {
+    expect tie.a != tie.b and seen.has(tie.a) and seen.has(tie.b) and keys[tie.a] == keys[tie.b]
+    return
+  }
+
+  expect Set.of(seen.map(part => keys[part])).size == seen.size
+  expect ranking == model.ranking(runs, all_parts.sorted_by(part => keys[part]))
 }

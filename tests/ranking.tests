@@ -25,6 +25,17 @@ test "the faulty line of mid() comes first" {
   ]
 }
 
+test "README.md's example prints what it says" {
+  var evidence = Evidence<Text>.new()
+  evidence.record(["parse", "cache", "evict"], :failed)
+  evidence.record(["parse", "render"], :passed)
+  evidence.record(["parse", "cache", "evict", "render"], :failed)
+
+  groups = evidence.ranking() else panic("a run failed")
+  expect groups.map(group => "{group.score().to_fixed(2)} {group.parts.join(", ")}")
+    == ["1.00 cache, evict", "0.82 parse", "0.50 render"]
+}
+
 test "there's no ranking until a run fails" {
   var evidence = Evidence<Text>.new()
   expect evidence.ranking() is none
@@ -38,6 +49,15 @@ test "a failure that involved no parts blames none of them" {
   expect evidence.ranking() is some([])
   evidence.record(["a"], :passed)
   expect evidence.ranking() is some([group]) and group.score() == 0.0
+}
+
+test "a failure that involved no parts lowers a score, and such a pass doesn't" {
+  var evidence = Evidence<Text>.new()
+  evidence.record(["a"], :failed)
+  evidence.record([], :passed, times: 5)
+  expect evidence.ranking() is some([group]) and group.score() == 1.0
+  evidence.record([], :failed, times: 3)
+  expect evidence.ranking() is some([group]) and group.score() == 0.5
 }
 
 test "an exact tie between different counts follows the order of the parts" {

@@ -81,6 +81,21 @@ test "a count that's missing from bytes is refused too" {
   expect bytes.try_decode<Evidence<Text>>(partial) is none
 }
 
+test "a batch that was cut short is refused, and isn't read as a smaller one" {
+  var evidence = Evidence<Text>.new()
+  evidence.record(["a", "b", "c"], :failed)
+  evidence.record(["b"], :passed, times: 300)
+
+  (saved, sent) = (json.encode(evidence), bytes.encode(evidence))
+  for size in 0..saved.size {
+    expect json.try_decode<Evidence<Text>>(saved[..size]) is none
+  }
+
+  for size in 0..sent.size {
+    expect bytes.try_decode<Evidence<Text>>(sent[..size]) is none
+  }
+}
+
 test "a saved total of too many runs is refused" {
   saved = `{"total":{"failed":9223372036854775807,"passed":1},"groups":[]}`
   expect json.decode<Evidence<Text>>(saved) fails json.Error { .. }
