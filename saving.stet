@@ -48,8 +48,10 @@ pub Evidence<Part: Key + Copy + Owned> is StandIn {
     var histories = Map<Part, History>(), label = unseen + 1
     for index, group in saved.groups {
       invariant label == index + 1
-      invariant every done in saved.groups[..index] { done.is_valid(saved.total) }
       invariant is_loaded(histories, saved.groups, index, [])
+
+      // Every group so far has passed the checks below.
+      invariant every done in saved.groups[..index] { done.is_valid(saved.total) }
 
       counts = group.tally.counts()
       if counts.runs() == 0 or not counts.is_within(total) { return none }

@@ -40,9 +40,7 @@ pub proof fn Evidence.ties_agree(self, other: Evidence<Part>, before: fn(Part, P
   require @agrees_with(other)
   claim @has_no_ties(before) == other.has_no_ties(before)
 
-  prove every part: Part { @histories.has(part) == other.histories.has(part) } by {
-    prove @tally_of(part) == other.tally_of(part)
-  }
+  prove every part: Part { @histories.has(part) == other.histories.has(part) }
 }
 
 // A grouping has every whole group, since it has one with the same first part.
