@@ -17,12 +17,14 @@
 5. Ties, and the parts within a group, follow my ordering of the parts.
 6. A count never wraps or sticks. Runs that don't fit are refused, and my evidence stays as it was.
 7. If nothing has failed, nothing is blamed.
+8. Evidence that I save loads with the same counts and groups.
 
 ## Other rules
 - A run with no parts counts in the total, so if it failed, it lowers every score above 0.
 - `record` with `times: 0` does nothing: it adds no parts, and separates none.
 - Parts that were only in passing runs are ranked too, with a score of 0.
-- `ranking_by` refuses a bad key even while nothing has failed.
+- `ranking_by` refuses a bad key even while nothing has failed. Which tied pair it names can depend
+  on the order that the parts arrived in.
 - Saved evidence lists parts in the order that they arrived, so the same runs in another order may be
   saved as different text. It gives the same ranking.
 - Saved evidence has to give both counts of every tally, even a 0. If one is missing or misspelt, the

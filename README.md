@@ -62,26 +62,48 @@ to one float, so `a.outscores(b)` gives the exact comparison.
 ## What's proved
 
 - After any recording and merging, the counts are those of the runs, and two parts are separated
-  exactly when some run had one without the other. So more evidence never joins two groups.
+  exactly when some run had one without the other. So more evidence never joins two groups. Recording
+  with `times` is the same as recording that many runs.
 - Evidence of the same runs gives the same `ranking()`, in whatever order or batches they came.
+  `ranking_by` also gives the same ranking, or else refuses the key in every order.
 - There's a ranking exactly when some run has failed. It has each part that was in a run, once, with
   its counts, in a group with just the parts that no run separates from it.
-- Groups are in exact order of Ochiai score, for all counts. Ties, and the parts in a group, follow
-  the user's order. A part that was in no failure never comes above one that was.
+- Groups are in exact order of Ochiai score, for all counts, and `outscores` is exact too. Ties, and
+  the parts in a group, follow the user's order.
+- A part only comes above one that was in a failure if it has more failures, fewer passes or the same
+  counts. A part that was in no failure never does.
 - `record` and `merge` fail exactly when there would be too many runs, and then change nothing.
 - `ranking_by` fails exactly when two parts have the same key.
-- The package's own indexes and arithmetic never go out of range.
+- The saved form of any evidence reads back from JSON or bytes, and loads with the same total, counts
+  and groups. So all of the above holds for batches that were saved.
+- A saved form is refused exactly when it repeats a part, or a group has no runs, or has more failures
+  or passes than the total. Otherwise it loads with just the counts and groups that it lists.
+- Ranking, and converting to and from the saved form, never panic. Nor do `record` and `merge`, unless
+  they run out of labels (see below). The package's own indexes and arithmetic never go out of range.
 
-Generic code is proved for particular types. The laws about lists of runs, in proved.stet, are for
-parts that are Ints. The claims on `ranking` are for Int and Text, and those on `ranking_by` are for
-Text with one Int key.
+### Where the proofs stop
+
+- **Types.** Generic code is proved for particular types. The laws about lists of runs, in
+  proved.stet, are for parts that are Ints. The claims on each call, and on saving, are for Int and
+  Text. `ranking_by` is proved for Int parts with any key that gives an Int, and for Text with one key.
+- **Saving.** The proof converts evidence to its saved form, writes that, reads it and converts it
+  back. That `json.encode`, `json.decode` and the same calls for bytes take just those steps for an
+  `Evidence` is only tested.
+- **Memory.** The proofs assume that it doesn't run out.
 
 ## What's only tested, or checked at run time
 
-The tests compare the package with a plain model that keeps every run. They're all that covers other
-types of part, other keys, the float from `score()`, and that saved evidence reads back the same.
+The tests compare the package with a plain model that keeps every run, for counts of every size,
+including near ties and runs that don't fit. Only tests cover:
 
-Reading saved evidence refuses a repeated part and counts that are out of range, but it can't tell
-whether the runs really happened. Three internal assumptions are checked at run time, and would panic:
-that no part has more runs than the total, that a score is finite, and that fewer than 2^63 labels are
-used to track the groups, which would take centuries of work.
+- other types of part, and other keys
+- the float from `score()`: that it's within a few roundings of the formula, and never contradicts the
+  exact order
+- that a saved batch is refused if it's cut short, or a count is missing, negative or too large
+- that the saved JSON and bytes keep their layout
+- which two parts an `AmbiguousOrder` names.
+
+Loading can't tell whether the saved runs really happened. Two internal assumptions are checked at run
+time, and would panic: that a score is finite, and that fewer than 2^63 labels are used to track the
+groups. `record` and `merge` are proved to use at most one label for each part that they're given, so
+running out would take centuries of work.
