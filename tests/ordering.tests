@@ -32,6 +32,15 @@ test "floats can be parts by their bits, but a NaN has no place in their order" 
   expect evidence.ranking_by(F64.from_bits) fails AmbiguousOrder { .. }
 }
 
+test "a NaN in a key is harmless if the key's earlier fields put the parts in order" {
+  nan = 0.0 / 0.0
+  wear = each([nan, nan], [nan, 0.5], [0.5, nan])
+  var evidence = Evidence<Int>.new()
+  evidence.record(each([0, 1], [1, 0]), :failed)
+  expect evidence.ranking_by(machine => (machine, wear[machine])) is some([group])
+    and group.parts == [0, 1]
+}
+
 test "any order of the parts agrees with the model" (runs: List<SmallRun>, seed: u64) {
   var rng = random.new(seed), order = copy all_parts
   rng.shuffle(edit order)
