@@ -102,41 +102,49 @@ pub proof fn order_is_ignored(a: Evidence<Int>, b: Evidence<Int>, runs: [Run], s
   }
 }
 
-// A key for `ranking_by`. Evidence has only so many parts, so any key that gives an Int does the
-// same as some Map.
-fn place_in(places: Map<Int, Int>, part: Int) -> Int { places.get(part) else 0 }
-
 // Under any key, evidence of the same runs is refused alike, or else gives the same ranking.
+fn order_is_ignored_by<K: Ordered>(
+  key: pure fn(Int) -> K,
+  a: Evidence<Int>,
+  b: Evidence<Int>,
+  runs: [Run],
+  shuffled: [Run],
+) -> Bool {
+  proved require describes(a, runs), describes(b, shuffled), is_permutation(runs, shuffled)
+  claim result
+
+  prove a.agrees_with(b)
+  proof a.ties_agree(b, (x, y) => key(x) < key(y))
+
+  ours = a.ranking_by(key) catch _ {
+    _ = b.ranking_by(key) catch _ { return true }
+    return false
+  }
+
+  theirs = b.ranking_by(key) catch _ { return false }
+
+  proof if ours is some(our_groups) and theirs is some(their_groups) {
+    a.rankings_agree(b, our_groups, their_groups, (x, y) => key(x) < key(y))
+  }
+
+  ours == theirs
+}
+
+// Proves that for every key that gives an Int, or an Int and a float, which may be a NaN. Evidence
+// has only so many parts, so any key does the same as some Map.
 pub fn order_is_ignored_by_any_key(
   a: Evidence<Int>,
   b: Evidence<Int>,
   runs: [Run],
   shuffled: [Run],
   places: Map<Int, Int>,
+  readings: Map<Int, (Int, F64)>,
 ) -> Bool {
   proved require describes(a, runs), describes(b, shuffled), is_permutation(runs, shuffled)
   claim result
 
-  prove a.agrees_with(b)
-  proof a.ties_agree(b, (x, y) => place_in(places, x) < place_in(places, y))
-
-  ours = a.ranking_by(part => place_in(places, part)) catch _ {
-    _ = b.ranking_by(part => place_in(places, part)) catch _ { return true }
-    return false
-  }
-
-  theirs = b.ranking_by(part => place_in(places, part)) catch _ { return false }
-
-  proof if ours is some(our_groups) and theirs is some(their_groups) {
-    a.rankings_agree(
-      b,
-      our_groups,
-      their_groups,
-      (x, y) => place_in(places, x) < place_in(places, y),
-    )
-  }
-
-  ours == theirs
+  order_is_ignored_by(part => places.get(part) else 0, a, b, runs, shuffled)
+    and order_is_ignored_by(part => readings.get(part) else (0, 0.0), a, b, runs, shuffled)
 }
 
 // No part is blamed twice, or left out, or blamed without having been in a run.

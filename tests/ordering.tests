@@ -61,3 +61,29 @@ test "any key is refused just when two of the parts tie, and names such a pair" 
   expect Set.of(seen.map(part => keys[part])).size == seen.size
   expect ranking == model.ranking(runs, all_parts.sorted_by(part => keys[part]))
 }
+
+// Few values, so that keys often share a field. The zeros are equal, and a NaN compares with
+// nothing.
+table Reading   | value: F64 {
+  negative_zero | -0.0
+  zero          | 0.0
+  infinite      | F64.infinity()
+  unknown       | 0.0 / 0.0
+}
+
+test "a key with floats in it is judged only by `<`, whatever order the parts came in" (
+  runs: List<SmallRun>,
+  fields: [(Part, Reading, Reading); 6],
+) {
+  keys = fields.map(((number, first, second)) => (number, first.value, second.value))
+  seen = all_parts.filter(part => model.tally_of(runs, part).runs() > 0)
+  ranking = evidence_of(runs).ranking_by(part => keys[part]) catch AmbiguousOrder(tie) {
+    expect tie.a != tie.b and seen.has(tie.a) and seen.has(tie.b)
+    expect not (keys[tie.a] < keys[tie.b]) and not (keys[tie.b] < keys[tie.a])
+    return
+  }
+
+  expect seen.all(a => seen.all(b => a == b or keys[a] < keys[b] or keys[b] < keys[a]))
+  order = seen.sorted_by(part => seen.count(other => keys[other] < keys[part]))
+  expect ranking == model.ranking(runs, order)
+}
