@@ -73,7 +73,7 @@ to one float, so `a.outscores(b)` gives the exact comparison.
 - A part only comes above one that was in a failure if it has more failures, fewer passes or the same
   counts. A part that was in no failure never does.
 - `record` and `merge` fail exactly when there would be too many runs, and then change nothing.
-- `ranking_by` fails exactly when two parts have the same key.
+- `ranking_by` fails exactly when two parts have the same key, or keys that a NaN leaves with no order.
 - The saved form of any evidence reads back from JSON or bytes, and loads with the same total, counts
   and groups. So all of the above holds for batches that were saved.
 - A saved form is refused exactly when it repeats a part, or a group has no runs, or has more failures
@@ -85,7 +85,8 @@ to one float, so `a.outscores(b)` gives the exact comparison.
 
 - **Types.** Generic code is proved for particular types. The laws about lists of runs, in
   proved.stet, are for parts that are Ints. The claims on each call, and on saving, are for Int and
-  Text. `ranking_by` is proved for Int parts with any key that gives an Int, and for Text with one key.
+  Text. `ranking_by` is proved for Int parts with any key that gives an Int or an `(Int, F64)`, and
+  for Text with one key.
 - **Saving.** The proof converts evidence to its saved form, writes that, reads it and converts it
   back. That `json.encode`, `json.decode` and the same calls for bytes take just those steps for an
   `Evidence` is only tested.

@@ -61,7 +61,11 @@ pub fn Evidence.ranking_by<Part: Key + Copy + Owned, K: Ordered>(
   claim if succeeds and result is some(groups) { @is_ranking(groups, (a, b) => key(a) < key(b)) }
 
   var parts = @histories.keys()
+
+  // `sort_by` makes a costly key only once, but it puts any key that holds a NaN last, even where
+  // `<` doesn't. The second sort corrects that, and is quick if nothing is out of place.
   parts.sort_by(key)
+  parts.sort_with((a, b) => key(a) < key(b))
   for at in 1..parts.size {
     invariant every j in 0..min(at, parts.size) {
       every i in 0..j { key(parts[i]) < key(parts[j]) }

@@ -87,3 +87,18 @@ test "a key with floats in it is judged only by `<`, whatever order the parts ca
   order = seen.sorted_by(part => seen.count(other => keys[other] < keys[part]))
   expect ranking == model.ranking(runs, order)
 }
+
+// A long list is sorted in another way, and NaNs can leave it with no right order.
+test "among hundreds of parts, a refusal still names two that have no order" (seed: u64) {
+  var rng = random.new(seed), evidence = Evidence<Int>.new()
+  keys = List.filled_by(300, _ => (rng.below(20_000), Reading.all[rng.below(4)].value))
+  evidence.record(List.filled_by(keys.size, part => part), :failed)
+  ranking = evidence.ranking_by(part => keys[part]) catch AmbiguousOrder(tie) {
+    expect tie.a != tie.b and not (keys[tie.a] < keys[tie.b]) and not (keys[tie.b] < keys[tie.a])
+    return
+  }
+
+  some([group]) = ranking else panic("all the parts were in one failure")
+  expect group.parts.size == keys.size
+  for at in 1..keys.size { expect keys[group.parts[at - 1]] < keys[group.parts[at]] }
+}
