@@ -106,3 +106,15 @@ test "the order of the runs, and of their parts, doesn't matter" (runs: List<Sma
   for edit run in shuffled { rng.shuffle(edit run.parts) }
   expect evidence_of(shuffled).ranking() == evidence_of(runs).ranking()
 }
+
+test "groups from different rankings are compared by their own scores" {
+  var day = Evidence<Text>.new(), night = Evidence<Text>.new()
+  day.record(["oven"], :failed)
+  night.record(["oven"], :failed, times: 4)
+  night.record(["press"], :failed, times: 96)
+
+  some([by_day]) = day.ranking() else panic("there's one group")
+  some([_, by_night]) = night.ranking() else panic("there are two groups")
+  expect by_day.score() == 1.0 and by_night.score() == 0.2
+  expect by_day.outscores(by_night) and not by_night.outscores(by_day)
+}
