@@ -15,9 +15,7 @@ pub fn Group.score(self) -> F64 { @tally.score(@all_failures) }
 
 // Returns true if this group has a strictly higher score than another in the same ranking.
 pub fn Group.outscores(self, other: Group<Part>) -> Bool {
-  claim if @all_failures > 0 {
-    result == tally.has_higher_score(@tally, other.tally, @all_failures)
-  }
+  claim result == tally.has_higher_score(@tally, @all_failures, other.tally, other.all_failures)
 
   @tally.outscores(other.tally)
 }

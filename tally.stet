@@ -31,11 +31,11 @@ pub fn Tally.checked_add(self, other: Tally) -> Tally? {
 }
 
 // Ochiai's formula, squared so that it needs no root: failed² / (all failures * runs), or 0 for a
-// part that was in no failure. This says that a's is greater than b's.
-pub spec fn has_higher_score(a: Tally, b: Tally, all_failures: Int) -> Bool {
+// part that was in no failure. This says that a's is greater than b's, each in its own evidence.
+pub spec fn has_higher_score(a: Tally, a_all_failures: Int, b: Tally, b_all_failures: Int) -> Bool {
   if b.failed == 0 { return a.failed > 0 }
-  a.failed * a.failed * (all_failures * (b.failed + b.passed))
-    > b.failed * b.failed * (all_failures * (a.failed + a.passed))
+  a.failed * a.failed * (b_all_failures * (b.failed + b.passed))
+    > b.failed * b.failed * (a_all_failures * (a.failed + a.passed))
 }
 
 // Returns true if a part with this tally has a higher score than a part with the other, in the same
@@ -45,7 +45,9 @@ pub spec fn has_higher_score(a: Tally, b: Tally, all_failures: Int) -> Bool {
 // so it's enough to compare failed² / runs, and that's done by multiplying across.
 pub fn Tally.outscores(self, other: Tally) -> Bool {
   claim every all_failures: Count {
-    if all_failures > 0 { result == has_higher_score(self, other, all_failures) }
+    if all_failures > 0 {
+      result == has_higher_score(self, all_failures, other, all_failures)
+    }
   }
 
   square_times(@failed, max(other.runs(), 1)) > square_times(other.failed, max(@runs(), 1))

@@ -75,9 +75,18 @@ fn Batch.expect_model(self) {
     // The model's roundings and the package's come to at most three of these between them.
     expected = model.score(@runs, a.parts[0])
     expect (a.score() - expected).abs() <= 3.0 * F64.epsilon() * expected
+  }
 
-    for b in groups {
-      is_higher = model.scores_higher(@runs, a.parts[0], b.parts[0])
+  @expect_comparisons(self)
+}
+
+// Compares each group here with each in `other`.
+fn Batch.expect_comparisons(self, other: Batch) {
+  ours = @evidence.ranking() else return
+  theirs = other.evidence.ranking() else return
+  for a in ours {
+    for b in theirs {
+      is_higher = model.scores_higher_in(@runs, a.parts[0], other.runs, b.parts[0])
       expect a.outscores(b) == is_higher
       if not is_higher { expect a.score() <= b.score() }
     }
@@ -111,6 +120,10 @@ test "counts of any size agree with the model after every step" (steps: List<Ste
     }
 
     shards[changed].expect_model()
+    for other in shards {
+      shards[changed].expect_comparisons(other)
+      other.expect_comparisons(shards[changed])
+    }
   }
 }
 
@@ -125,7 +138,12 @@ test "a few runs settle the ties among very many" (
   for run in many { batch.record(Run { ..run, times: run.times * scale }) }
   batch.expect_model()
 
+  earlier = copy batch
   for run in few { late.record(run) }
   batch.merge(late)
   batch.expect_model()
+
+  // So few runs move each score by less than a float could show.
+  batch.expect_comparisons(earlier)
+  earlier.expect_comparisons(batch)
 }

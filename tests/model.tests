@@ -53,9 +53,12 @@ pub fn ranking(runs: [Run], order: [Part] = all_parts) -> List<Group<Part>>? {
   groups
 }
 
-pub fn scores_higher(runs: [Run], a: Part, b: Part) -> Bool {
-  (a_top, a_bottom) = squared_score(runs, a)
-  (b_top, b_bottom) = squared_score(runs, b)
+pub fn scores_higher(runs: [Run], a: Part, b: Part) -> Bool { scores_higher_in(runs, a, runs, b) }
+
+// The same, where each part is scored by its own runs.
+pub fn scores_higher_in(a_runs: [Run], a: Part, b_runs: [Run], b: Part) -> Bool {
+  (a_top, a_bottom) = squared_score(a_runs, a)
+  (b_top, b_bottom) = squared_score(b_runs, b)
   a_top.mul(b_bottom).compare(b_top.mul(a_bottom)) > 0
 }
 
