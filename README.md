@@ -45,7 +45,7 @@ such a run to choose between them. demo/main.stet shows a factory that merges tw
 | `separates(a, b)` | Whether some run had one of these parts and not the other. |
 
 A `Group` has its `parts`, their `tally` and a `score()` for display. Two very close scores can round
-to one float, so `a.outscores(b)` gives the exact comparison.
+to one float, so `a.outscores(b)` gives the exact comparison, even between different rankings.
 
 - **Parts** can be of any type that can be a Map's key, such as numbers, text, tuples, records and
   variants. `ranking` needs `<` too, which a record gets from `is Ordered`. For a float, record
@@ -68,8 +68,8 @@ to one float, so `a.outscores(b)` gives the exact comparison.
   `ranking_by` also gives the same ranking, or else refuses the key in every order.
 - There's a ranking exactly when some run has failed. It has each part that was in a run, once, with
   its counts, in a group with just the parts that no run separates from it.
-- Groups are in exact order of Ochiai score, for all counts, and `outscores` is exact too. Ties, and
-  the parts in a group, follow the user's order.
+- Groups are in exact order of Ochiai score, for all counts, and `outscores` is exact for any two
+  groups. Ties, and the parts in a group, follow the user's order.
 - A part only comes above one that was in a failure if it has more failures, fewer passes or the same
   counts. A part that was in no failure never does.
 - `record` and `merge` fail exactly when there would be too many runs, and then change nothing.

@@ -13,11 +13,11 @@ pub data Group<Part> {
 // same float, so use `outscores` to tell whether two groups really tie.
 pub fn Group.score(self) -> F64 { @tally.score(@all_failures) }
 
-// Returns true if this group has a strictly higher score than another in the same ranking.
+// Returns true if this group has a strictly higher score than another, even from another ranking.
 pub fn Group.outscores(self, other: Group<Part>) -> Bool {
   claim result == tally.has_higher_score(@tally, @all_failures, other.tally, other.all_failures)
 
-  @tally.outscores(other.tally)
+  tally.is_score_higher(@tally, @all_failures, other.tally, other.all_failures)
 }
 
 // Returns every part that has been in a run, in groups, from the highest score to the lowest. Each
@@ -93,7 +93,7 @@ fn Evidence.ranked(self, parts: [Part]) -> List<Group<Part>>? {
   var groups = @grouped(parts)
   spec unsorted = groups
   proof groups_can_be_sorted(groups)
-  groups.sort_with((a, b) => a.outscores(b))  // The sort is stable, which settles the ties.
+  groups.sort_with((a, b) => a.tally.outscores(b.tally))  // It's stable, which settles the ties.
   proof @sorting_ranks(unsorted, groups, (a, b) => is_earlier(parts, a, b))
   groups
 }

@@ -38,11 +38,18 @@ pub spec fn has_higher_score(a: Tally, a_all_failures: Int, b: Tally, b_all_fail
     > b.failed * b.failed * (a_all_failures * (a.failed + a.passed))
 }
 
+// Returns true if a part with tally `a` has a higher score than one with `b`, each in evidence that
+// has that many failed runs. The squared scores are compared exactly, by multiplying across.
+pub fn is_score_higher(a: Tally, a_all_failures: Count, b: Tally, b_all_failures: Count) -> Bool {
+  claim result == has_higher_score(a, a_all_failures, b, b_all_failures)
+
+  if b.failed == 0 { return a.failed > 0 }
+  wide_product(i128(a.failed) * a.failed, i128(b_all_failures) * b.runs())
+    > wide_product(i128(b.failed) * b.failed, i128(a_all_failures) * a.runs())
+}
+
 // Returns true if a part with this tally has a higher score than a part with the other, in the same
-// evidence. The comparison is exact.
-//
-// A score is failed / sqrt(all failures * runs). Both parts have the same number for all failures,
-// so it's enough to compare failed² / runs, and that's done by multiplying across.
+// evidence. The comparison is exact. Across evidence, use `Group.outscores`.
 pub fn Tally.outscores(self, other: Tally) -> Bool {
   claim every all_failures: Count {
     if all_failures > 0 {
@@ -50,21 +57,29 @@ pub fn Tally.outscores(self, other: Tally) -> Bool {
     }
   }
 
-  square_times(@failed, max(other.runs(), 1)) > square_times(other.failed, max(@runs(), 1))
+  is_score_higher(self, 1, other, 1)  // The same number for all failures cancels, whatever it is.
 }
 
 const digit_base: i128 = 1 << 63
 
-// Returns n² * factor, which can take 189 bits, as (high, low). Its value is high * 2^63 + low.
-fn square_times(n: Count, factor: Count) -> (i128, i128) {
-  claim never panics
-  claim result.0 * digit_base + result.1 == n * n * factor and 0 <= result.1 < digit_base
+type Digit = i128 where 0 <= it < digit_base
+type TwoDigits = i128 where 0 <= it < digit_base * digit_base
 
-  square = i128(n) * n
-  prove square / digit_base <= max_runs
-  low = square % digit_base * factor
-  (square / digit_base * factor + low / digit_base, low % digit_base)
+// Returns a * b, which can take 252 bits, as (high, middle, low) in base 2^63.
+fn wide_product(a: TwoDigits, b: TwoDigits) -> (i128, Digit, Digit) {
+  claim never panics
+  claim (result.0 * digit_base + result.1) * digit_base + result.2 == a * b
+
+  (a_high, a_low) = (Digit(a >> 63), last_digit(a))
+  (b_high, b_low) = (Digit(b >> 63), last_digit(b))
+  prove a_high * b_low <= (digit_base - 1) * (digit_base - 1)
+  prove a_low * b_high <= (digit_base - 1) * (digit_base - 1)
+  low = a_low * b_low
+  middle = a_high * b_low + a_low * b_high + (low >> 63)
+  (a_high * b_high + (middle >> 63), last_digit(middle), last_digit(low))
 }
+
+fn last_digit(n: i128) -> Digit { n & (digit_base - 1) }
 
 // Returns the Ochiai score, from 0 to 1, of a part that was in these runs, out of evidence that has
 // `all_failures` failed runs.

@@ -3,11 +3,13 @@
 part of ochiai
 
 proof fn groups_can_be_sorted<Part>(groups: [Group<Part>]) {
-  claim is_strict_weak_order(groups, (a, b) => a.outscores(b))
+  claim is_strict_weak_order(groups, (a, b) => a.tally.outscores(b.tally))
 
   prove every a in groups {
     every b in groups {
-      every c in groups { not a.outscores(c) or a.outscores(b) or b.outscores(c) }
+      every c in groups {
+        not a.tally.outscores(c.tally) or a.tally.outscores(b.tally) or b.tally.outscores(c.tally)
+      }
     }
   } by {
     tally.scores_are_ordered(a.tally, b.tally, c.tally)
@@ -26,14 +28,14 @@ proof fn Evidence.sorting_ranks(
     every i in 0..j { starts_before(unsorted[i], unsorted[j], before) }
   }
 
-  require groups.sorted((a, b) => a.outscores(b))
-  require keeps_ties(groups, unsorted, (a, b) => a.outscores(b))
+  require groups.sorted((a, b) => a.tally.outscores(b.tally))
+  require keeps_ties(groups, unsorted, (a, b) => a.tally.outscores(b.tally))
   claim @is_ranking(groups, before)
 
   prove every j in 0..groups.size {
     every i in 0..j { ranks_above(groups[i], groups[j], before) }
   } by {
-    tied_items_kept_order(groups, unsorted, i, j, (a, b) => a.outscores(b))
+    tied_items_kept_order(groups, unsorted, i, j, (a, b) => a.tally.outscores(b.tally))
   }
 }
 
