@@ -4,7 +4,7 @@
 - **Which values can be parts?** SPEC.md says "any value the user can order". Here a part is any
   value that can be a Map's key, and the user orders parts by `<` or by a key of their own. A float
   can't be a Map's key, since NaN doesn't equal itself, so it has to go in as a Decimal or as its
-  bits.
+  `ordered_bits`.
 - **Is a part that no run involved ranked?** Not here: the package only knows of parts from runs.
 
 ## Rules that must always hold

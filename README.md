@@ -49,7 +49,7 @@ to one float, so `a.outscores(b)` gives the exact comparison, even between diffe
 
 - **Parts** can be of any type that can be a Map's key, such as numbers, text, tuples, records and
   variants. `ranking` needs `<` too, which a record gets from `is Ordered`. For a float, record
-  `x.bits()` and use `ranking_by(F64.from_bits)`.
+  `x.ordered_bits()`, which `F64.from_ordered_bits` turns back. -0.0 and NaN are then parts too.
 - **Counts** are exact up to 2^63 - 1 runs in all. Past that, `record` and `merge` fail with
   `TooManyRuns` and change nothing.
 - **Batches from other processes** can travel as JSON or bytes: write `json.encode(evidence)`, read

@@ -32,6 +32,17 @@ test "floats can be parts by their bits, but a NaN has no place in their order" 
   expect evidence.ranking_by(F64.from_bits) fails AmbiguousOrder { .. }
 }
 
+test "every float can be ranked by its ordered bits, as README.md advises" {
+  var evidence = Evidence<u64>.new()
+  inputs = [0.0 / 0.0, 0.0, F64.infinity(), -0.0, 2.5, -40.0]
+  evidence.record(inputs.map(input => input.ordered_bits()), :failed)
+
+  // These are compared by their bits, which tell the zeros apart and let a NaN match.
+  expected = [-40.0, -0.0, 0.0, 2.5, F64.infinity(), 0.0 / 0.0]
+  expect evidence.ranking() is some([group])
+    and group.parts.map(part => F64.from_ordered_bits(part).bits()) == expected.map(x => x.bits())
+}
+
 test "a NaN in a key is harmless if the key's earlier fields put the parts in order" {
   nan = 0.0 / 0.0
   wear = each([nan, nan], [nan, 0.5], [0.5, nan])
