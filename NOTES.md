@@ -6,6 +6,14 @@
   can't be a Map's key, since NaN doesn't equal itself, so it has to go in as a Decimal or as its
   `ordered_bits`.
 - **Is a part that no run involved ranked?** Not here: the package only knows of parts from runs.
+- **Should loading refuse groups that no runs could have made?** Here it checks each group against
+  the total, but not against the others. So it accepts two groups that were each in every run, or
+  three groups of one failure each out of two runs, and reports them as separated. The package never
+  writes these, but another program might. Loading could refuse more groups with one tally than
+  there are ways to choose those runs. That would catch little once there are many runs.
+- **Should merging the same batch twice be noticed?** Here runs have no identity, so a batch that's
+  sent again counts twice, which can change the ranking. Noticing it would take an id on each batch,
+  and memory for all the ids.
 
 ## Rules that must always hold
 1. I get the same ranking however my runs are ordered, split into batches or merged.
@@ -25,7 +33,10 @@
 - Parts that were only in passing runs are ranked too, with a score of 0.
 - `ranking_by` refuses a bad key even while nothing has failed. Which tied pair it names can depend
   on the order that the parts arrived in.
+- `outscores` on a `Tally` takes both tallies to be from the same evidence, since a tally doesn't know
+  the total. To compare across evidence, use their groups.
 - Saved evidence lists parts in the order that they arrived, so the same runs in another order may be
   saved as different text. It gives the same ranking.
 - Saved evidence has to give both counts of every tally, even a 0. If one is missing or misspelt, the
   whole batch is refused. Other fields that the package doesn't know are skipped.
+- A saved group with no parts is skipped, though its counts still have to be valid.

@@ -104,7 +104,9 @@ including near ties and runs that don't fit. Only tests cover:
 - that the saved JSON and bytes keep their layout
 - which two parts an `AmbiguousOrder` names.
 
-Loading can't tell whether the saved runs really happened. Two internal assumptions are checked at run
-time, and would panic: that a score is finite, and that fewer than 2^63 labels are used to track the
-groups. `record` and `merge` are proved to use at most one label for each part that they're given, so
-running out would take centuries of work.
+Loading can't tell whether the saved runs really happened, and takes the groups on trust. So another
+program that writes a batch has to put parts that were in the same runs in one group.
+
+Two internal assumptions are checked at run time, and would panic: that a score is finite, and that
+fewer than 2^63 labels are used to track the groups. `record` and `merge` are proved to use at most
+one label for each part that they're given, so running out would take centuries of work.
