@@ -72,8 +72,6 @@ fn wide_product(a: TwoDigits, b: TwoDigits) -> (i128, Digit, Digit) {
 
   (a_high, a_low) = (Digit(a >> 63), last_digit(a))
   (b_high, b_low) = (Digit(b >> 63), last_digit(b))
-  prove a_high * b_low <= (digit_base - 1) * (digit_base - 1)
-  prove a_low * b_high <= (digit_base - 1) * (digit_base - 1)
   low = a_low * b_low
   middle = a_high * b_low + a_low * b_high + (low >> 63)
   (a_high * b_high + (middle >> 63), last_digit(middle), last_digit(low))

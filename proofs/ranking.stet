@@ -16,7 +16,8 @@ proof fn groups_can_be_sorted<Part>(groups: [Group<Part>]) {
   }
 }
 
-// A stable sort by score ranks groups that were in order of their first parts.
+// A stable sort by score ranks groups that were in order of their first parts. The prover can find
+// this itself, but it's the reason that ties come out in the user's order.
 proof fn Evidence.sorting_ranks(
   self,
   unsorted: [Group<Part>],
