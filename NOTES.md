@@ -1,19 +1,7 @@
 # Notes
 
 ## Open questions
-- **Which values can be parts?** SPEC.md says "any value the user can order". Here a part is any
-  value that can be a Map's key, and the user orders parts by `<` or by a key of their own. A float
-  can't be a Map's key, since NaN doesn't equal itself, so it has to go in as a Decimal or as its
-  `ordered_bits`.
-- **Is a part that no run involved ranked?** Not here: the package only knows of parts from runs.
-- **Should loading refuse groups that no runs could have made?** Here it checks each group against
-  the total, but not against the others. So it accepts two groups that were each in every run, or
-  three groups of one failure each out of two runs, and reports them as separated. The package never
-  writes these, but another program might. Loading could refuse more groups with one tally than
-  there are ways to choose those runs. That would catch little once there are many runs.
-- **Should merging the same batch twice be noticed?** Here runs have no identity, so a batch that's
-  sent again counts twice, which can change the ranking. Noticing it would take an id on each batch,
-  and memory for all the ids.
+None.
 
 ## Rules that must always hold
 1. I get the same ranking however my runs are ordered, split into batches or merged.
@@ -25,18 +13,32 @@
 5. Ties, and the parts within a group, follow my ordering of the parts.
 6. A count never wraps or sticks. Runs that don't fit are refused, and my evidence stays as it was.
 7. If nothing has failed, nothing is blamed.
-8. Evidence that I save loads with the same counts and groups.
+8. Evidence that I save loads with the same counts, groups, kind and kept failures.
+9. Every failed run is counted exactly once: by one lead, or as unexplained.
+10. What's left has exactly the counts that I'd get had the runs set aside never been recorded.
+11. With failures kept, what's left and the leads are the same however my runs are ordered, batched,
+    merged or saved.
+12. What's left and the leads never guess. They're refused exactly when some failed run wasn't kept.
 
 ## Other rules
+- A part that was in no run isn't ranked.
 - A run with no parts counts in the total, so if it failed, it lowers every score above 0.
 - `record` with `times: 0` does nothing: it adds no parts, and separates none.
 - Parts that were only in passing runs are ranked too, with a score of 0.
-- `ranking_by` refuses a bad key even while nothing has failed. Which tied pair it names can depend
-  on the order that the parts arrived in.
+- A bad key is refused even while nothing has failed, or no failure is left. Which tied pair is named
+  can depend on the order that the parts arrived in.
+- If the key is bad and some failures weren't kept too, the refusal is for the failures.
+- Evidence that keeps no failures still gives what's left and the leads until one of its runs fails.
 - `outscores` on a `Tally` takes both tallies to be from the same evidence, since a tally doesn't know
   the total. To compare across evidence, use their groups.
-- Saved evidence lists parts in the order that they arrived, so the same runs in another order may be
-  saved as different text. It gives the same ranking.
-- Saved evidence has to give both counts of every tally, even a 0. If one is missing or misspelt, the
-  whole batch is refused. Other fields that the package doesn't know are skipped.
+- Saved evidence lists parts and kept failures in the order that they arrived, so the same runs in
+  another order may be saved as different text. It gives the same answers.
+- Saved evidence has to give every count, even a 0: both of each tally, each kept failure's `times`,
+  and how many failures weren't kept. If one is missing or misspelt, the whole batch is refused. Other
+  fields in JSON that the package doesn't know are skipped.
 - A saved group with no parts is skipped, though its counts still have to be valid.
+- A saved failure is read as `record` would take it: a part that's listed twice counts once, and a
+  failure that's listed twice adds up. One that happened 0 times is skipped, though its parts still
+  have to be whole groups.
+- A build from before failures could be kept reads a batch that keeps them as one that doesn't, if
+  it's JSON, and refuses it if it's bytes.
