@@ -6,6 +6,7 @@ must only panic explicitly
 
 part ranking, ranking_rules, saving, saving_rules, proofs/ranking, proofs/saving, proofs/uniqueness
 
+import ./failures { Failures }
 import ./labels { Label, Relabeling, unseen }
 import ./tally { is_sum }
 
@@ -28,11 +29,13 @@ pub TooManyRuns is Shown {
 type History { tally: Tally = Tally {}, label: Label = unseen }
 
 // What some runs say about the parts that they involved. It doesn't keep the runs, so its size
-// depends only on the number of different parts.
+// depends only on the number of different parts, unless it was asked to keep its failures.
 pub type Evidence<Part: Key + Copy + Owned> {
   pub readonly total: Tally,  // All the runs, including any that involved no parts.
+  pub readonly keeps_failures: Bool,
   histories: Map<Part, History>,
   next_label: Label,
+  failures: Failures<Part>,
 }
   claim @next_label > unseen
   claim every _, history in @histories {
@@ -45,16 +48,27 @@ pub type Evidence<Part: Key + Copy + Owned> {
     every _, b in @histories { a.label != b.label or a.tally == b.tally }
   }
 
-// Returns evidence with no runs.
-pub fn Evidence.new() -> Evidence<Part> {
-  claim result.total == Tally {}
+// Returns evidence with no runs. With `keeps_failures`, it also keeps each different failed run,
+// which `ranking_without` and `leads` need.
+pub fn Evidence.new(keeps_failures: Bool = false) -> Evidence<Part> {
+  claim result.total == Tally {} and result.keeps_failures == keeps_failures
   claim every part: Part { result.tally_of(part) == Tally {} }
   claim every a: Part {
     every b: Part { not result.separates(a, b) }
   }
 
-  Evidence { total: Tally {}, histories: Map(), next_label: unseen + 1 }
+  Evidence {
+    total: Tally {},
+    keeps_failures,
+    histories: Map(),
+    next_label: unseen + 1,
+    failures: Failures.new(),
+  }
 }
+
+// Returns how many of the failed runs were recorded in, or merged through, evidence that doesn't
+// keep failures.
+pub fn Evidence.failures_not_kept(self) -> Count { @total.failed - @failures.count }
 
 // Returns how many of the runs that involved this part failed, and how many passed.
 pub fn Evidence.tally_of(self, part: Part) -> Tally { @history_of(part).tally }
@@ -129,10 +143,12 @@ pub fn Evidence.record(edit self, parts: [Part], outcome: Outcome, times: Count 
   }
 
   @next_label = relabeling.first_unused()
+  if @keeps_failures and outcome == :failed { @failures.add(parts, times, @histories) }
 }
 
 // Adds all the runs of other evidence, as if each had been recorded here. Runs have no identity, so
-// one that's in both counts twice. If it fails, nothing has changed.
+// one that's in both counts twice. This evidence stays the kind that it was, so it takes the
+// other's kept failures only if it keeps its own. If it fails, nothing has changed.
 pub fn Evidence.merge(edit self, other: Evidence<Part>) fails TooManyRuns {
   claim never panics except [Relabeling.first_unused]
   claim @next_label <= old @next_label + other.histories.size
@@ -178,6 +194,7 @@ pub fn Evidence.merge(edit self, other: Evidence<Part>) fails TooManyRuns {
   }
 
   @next_label = relabeling.first_unused()
+  if @keeps_failures { @failures.add_all(other.failures, @histories) }
 }
 
 // Adds what some further runs say about the same part.

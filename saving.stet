@@ -66,6 +66,12 @@ pub Evidence<Part: Key + Copy + Owned> is StandIn {
       label += 1
     }
 
-    Evidence { total, histories, next_label: label }
+    Evidence {
+      total,
+      keeps_failures: false,
+      histories,
+      next_label: label,
+      failures: Failures.new(),
+    }
   }
 }

@@ -12,8 +12,8 @@ pub data Run { parts: List<Part>, outcome: Outcome, times: Count = 1 }
 pub type SmallRun = Run where it.times <= 3
 
 // Gives the runs to the real package.
-pub fn evidence_of(runs: [Run]) -> Evidence<Part> {
-  var evidence = Evidence<Part>.new()
+pub fn evidence_of(runs: [Run], keeps_failures: Bool = false) -> Evidence<Part> {
+  var evidence = Evidence<Part>.new(keeps_failures)
   for run in runs { evidence.record(run.parts, run.outcome, run.times) }
   evidence
 }
