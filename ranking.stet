@@ -29,8 +29,7 @@ pub fn Evidence.ranking<Part: Key + Copy + Owned + Ordered>(self) -> List<Group<
   claim (result is none) == (@total.failed == 0)
   claim if result is some(groups) { @is_ranking(groups, (a, b) => a < b) }
 
-  var parts = @histories.keys()
-  parts.sort()
+  parts = @parts_in_order()
   ranking = @ranked(parts)
   proof if ranking is some(groups) { @ranks_by_any_order_of(parts, groups, (a, b) => a < b) }
   ranking
@@ -58,6 +57,33 @@ pub fn Evidence.ranking_by<Part: Key + Copy + Owned, K: Ordered>(
   claim if succeeds { (result is none) == (@total.failed == 0) }
   claim if succeeds and result is some(groups) { @is_ranking(groups, (a, b) => key(a) < key(b)) }
 
+  parts = @parts_in_order_by(key)
+  ranking = @ranked(parts)
+  proof if ranking is some(groups) {
+    @ranks_by_any_order_of(parts, groups, (a, b) => key(a) < key(b))
+  }
+
+  ranking
+}
+
+// Returns every part that has been in a run, in ascending order.
+fn Evidence.parts_in_order<Part: Key + Copy + Owned + Ordered>(self) -> List<Part> {
+  claim @is_listed_by(result) and result.strictly_sorted((a, b) => a < b)
+
+  var parts = @histories.keys()
+  parts.sort()
+  parts
+}
+
+fn Evidence.parts_in_order_by<Part: Key + Copy + Owned, K: Ordered>(
+  self,
+  key: pure fn(Part) -> K,
+) -> List<Part> fails AmbiguousOrder<Part> {
+  claim succeeds == @has_no_ties((a, b) => key(a) < key(b))
+  claim if succeeds {
+    @is_listed_by(result) and result.strictly_sorted((a, b) => key(a) < key(b))
+  }
+
   var parts = @histories.keys()
 
   // `sort_by` makes a costly key only once, but it puts any key that holds a NaN last, even where
@@ -75,12 +101,7 @@ pub fn Evidence.ranking_by<Part: Key + Copy + Owned, K: Ordered>(
   }
 
   prove parts.strictly_sorted((a, b) => key(a) < key(b))
-  ranking = @ranked(parts)
-  proof if ranking is some(groups) {
-    @ranks_by_any_order_of(parts, groups, (a, b) => key(a) < key(b))
-  }
-
-  ranking
+  parts
 }
 
 // Ranks these parts, which are in the user's order.
