@@ -4,7 +4,8 @@ pub module
 
 must only panic explicitly
 
-part ranking, ranking_rules, saving, saving_rules, proofs/ranking, proofs/saving, proofs/uniqueness
+part ranking, ranking_rules, saving, saving_rules, whats_left
+part proofs/ranking, proofs/saving, proofs/uniqueness
 
 import ./failures { Failures }
 import ./labels { Label, Relabeling, unseen }

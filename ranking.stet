@@ -5,8 +5,8 @@ part of ochiai
 // Some parts that were in exactly the same runs, and so share a score.
 pub data Group<Part> {
   parts: List<Part>,    // In the user's order. A ranking has no empty group.
-  tally: Tally,         // The runs that involved these parts.
-  all_failures: Count,  // The failed runs in the whole evidence.
+  tally: Tally,         // The runs that involved these parts, apart from any that were set aside.
+  all_failures: Count,  // The failed runs in the whole evidence, apart from any set aside.
 } where tally.failed <= all_failures
 
 // Returns the Ochiai score, from 0 to 1, for display. Scores that are very close may round to the

@@ -53,6 +53,36 @@ pub fn ranking(runs: [Run], order: [Part] = all_parts) -> List<Group<Part>>? {
   groups
 }
 
+// Returns the runs, less each failure that involved a named part.
+pub fn runs_left(runs: [Run], named: [Part]) -> List<Run> {
+  runs.filter(run => run.outcome == :passed or not run.parts.any(part => named.has(part)))
+}
+
+// The groups are those of all the runs, and everything else comes from the runs that are left.
+pub fn ranking_without(
+  runs: [Run],
+  named: [Part],
+  order: [Part] = all_parts,
+) -> List<Group<Part>>? {
+  left = runs_left(runs, named)
+  all_failures = total(left).failed
+  if all_failures == 0 { return none }
+
+  var unranked = order.filter(part => tally_of(runs, part) != Tally {})
+  var groups = List<Group<Part>>()
+  while not unranked.is_empty() {
+    // A part with no failure left scores 0, even if it has no runs left.
+    suspects = unranked.filter(part => tally_of(left, part).failed > 0)
+    best = suspects.first_where(part => not suspects.any(other => scores_higher(left, other, part)))
+      else unranked[0]
+    parts = unranked.filter(part => not separates(runs, part, best))
+    groups.push(Group { parts, tally: tally_of(left, best), all_failures })
+    unranked = unranked.filter(part => not parts.has(part))
+  }
+
+  groups
+}
+
 pub fn scores_higher(runs: [Run], a: Part, b: Part) -> Bool { scores_higher_in(runs, a, runs, b) }
 
 // The same, where each part is scored by its own runs.

@@ -1,0 +1,47 @@
+// The two bodies of evidence that the owner's cases are about, and a short way to write an answer.
+import ochiai { Evidence, Group }
+
+pub fn evidence_a() -> Evidence<Text> {
+  var evidence = Evidence<Text>.new(keeps_failures: true)
+  evidence.record(["main", "parse", "cache"], :failed, times: 6)
+  evidence.record(["main", "parse"], :passed, times: 2)
+  evidence.record(["main", "render", "font"], :failed, times: 2)
+  evidence.record(["main", "render"], :passed, times: 4)
+  evidence
+}
+
+pub fn evidence_b() -> Evidence<Text> {
+  var evidence = Evidence<Text>.new(keeps_failures: true)
+  evidence.record(["a"], :failed, times: 5)
+  evidence.record(["a", "y"], :failed)
+  evidence.record(["x", "y", "z"], :failed)
+  evidence.record(["b"], :failed)
+  evidence.record(["w"], :passed)
+  evidence.record([], :failed, times: 2)
+  evidence
+}
+
+// Writes each group as its parts, its failed/passed runs, all the failures and its score.
+pub fn shown(ranking: List<Group<Text>>?) -> List<Text> {
+  groups = ranking else return ["no ranking"]
+  groups.map(group => {
+    counts = "{group.tally.failed}/{group.tally.passed} of {group.all_failures}"
+    "{group.parts.join(" ")}: {counts}, {group.score().to_fixed(2)}"
+  })
+}
+
+pub const ranking_of_a: List<Text> = [
+  "cache: 6/0 of 8, 0.87",
+  "main: 8/6 of 8, 0.76",
+  "parse: 6/2 of 8, 0.75",
+  "font: 2/0 of 8, 0.50",
+  "render: 2/4 of 8, 0.29",
+]
+
+pub const a_without_cache: List<Text> = [
+  "font: 2/0 of 2, 1.00",
+  "render: 2/4 of 2, 0.58",
+  "main: 2/6 of 2, 0.50",
+  "cache: 0/0 of 2, 0.00",
+  "parse: 0/2 of 2, 0.00",
+]
