@@ -4,9 +4,10 @@ pub module
 
 must only panic explicitly
 
-part ranking, ranking_rules, saving, saving_rules, whats_left
+part leads, ranking, ranking_rules, saving, saving_rules, whats_left
 part proofs/ranking, proofs/saving, proofs/uniqueness
 
+import ./explaining
 import ./failures { Failures }
 import ./labels { Label, Relabeling, unseen }
 import ./tally { is_sum }

@@ -1,5 +1,5 @@
 // The two bodies of evidence that the owner's cases are about, and a short way to write an answer.
-import ochiai { Evidence, Group }
+import ochiai { Evidence, Group, Leads }
 
 pub fn evidence_a() -> Evidence<Text> {
   var evidence = Evidence<Text>.new(keeps_failures: true)
@@ -29,6 +29,19 @@ pub fn shown(ranking: List<Group<Text>>?) -> List<Text> {
     "{group.parts.join(" ")}: {counts}, {group.score().to_fixed(2)}"
   })
 }
+
+// Writes each lead as its groups, the failures that it explains, its passes and its score.
+pub fn shown_leads(answer: Leads<Text>) -> List<Text> {
+  var lines = answer.leads.map(lead => {
+    groups = lead.groups.map(group => group.parts.join(" ")).join(" | ")
+    "{groups}: {lead.explains()}/{lead.passes()}, {lead.score().to_fixed(2)}"
+  })
+
+  lines.push("{answer.unexplained} unexplained")
+  lines
+}
+
+pub const leads_of_a: List<Text> = ["cache: 6/0, 0.87", "font: 2/0, 1.00", "0 unexplained"]
 
 pub const ranking_of_a: List<Text> = [
   "cache: 6/0 of 8, 0.87",

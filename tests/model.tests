@@ -1,6 +1,6 @@
 // A slow, plain model of SPEC.md, which keeps every run. It calls none of the package's logic.
 import big
-import ochiai { Count, Evidence, Group, Outcome, Tally }
+import ochiai { Count, Evidence, Group, Lead, Leads, Outcome, Tally }
 
 // There are few parts, so that generated runs often overlap.
 pub type Part = Int where 0 <= it < 6
@@ -81,6 +81,26 @@ pub fn ranking_without(
   }
 
   groups
+}
+
+pub fn leads(runs: [Run], order: [Part] = all_parts) -> Leads<Part> {
+  var found = List<Lead<Part>>(), named = List<Part>()
+  loop {
+    left = runs_left(runs, named)
+    failures = left.filter(run => run.outcome == :failed and run.times > 0)
+    if failures.all(run => run.parts.is_empty()) {
+      return Leads { leads: found, unexplained: total(left).failed }
+    }
+
+    groups = ranking_without(runs, named, order) else panic("a failure is left")
+    top = groups[0].parts[0]
+    alike = groups.filter(
+      group => not separates(failures, top, group.parts[0])
+        and not scores_higher(left, top, group.parts[0])
+    )
+    found.push(Lead { groups: alike })
+    named.extend(groups[0].parts)
+  }
 }
 
 pub fn scores_higher(runs: [Run], a: Part, b: Part) -> Bool { scores_higher_in(runs, a, runs, b) }
