@@ -4,10 +4,20 @@
 part of ochiai
 
 import bytes { Bytes }
+import format
 import json { Json }
 
-pub data SavedEvidence<Part> { total: SavedTally, groups: List<SavedGroup<Part>> }
+pub data SavedEvidence<Part> {
+  total: SavedTally,
+  groups: List<SavedGroup<Part>>,
+  kept_failures: SavedFailures<Part>? = none,  // Only for evidence that keeps its failures.
+}
+
 pub data SavedGroup<Part> { parts: List<Part>, tally: SavedTally }
+
+// `not_kept` follows from the total, but without it a lost run would pass for one that wasn't kept.
+pub data SavedFailures<Part> { runs: List<SavedFailure<Part>>, not_kept: Count }
+pub data SavedFailure<Part> { parts: List<Part>, times: Count }
 
 // A Tally without its defaults. With them, a count that was missing or misspelt would be read as 0,
 // which could clear the part that's at fault.
@@ -23,7 +33,8 @@ pub SavedEvidence<Part: Json> is Json
 pub SavedEvidence<Part: Bytes<For>> is Bytes
 
 pub Evidence<Part: Key + Copy + Owned> is StandIn {
-  rejection = "must list each part once, with at least one run and no more than the total"
+  rejection = "must list each part once, with at least one run and no more than the total, "
+    + "and any kept failures must be of whole groups and agree with the counts"
 
   fn stand_in(self) -> SavedEvidence<Part> {
     claim never panics
@@ -36,6 +47,7 @@ pub Evidence<Part: Key + Copy + Owned> is StandIn {
         parts: group.parts,
         tally: SavedTally(group.tally),
       }),
+      kept_failures: if @keeps_failures { @saved_failures() } else { none },
     }
   }
 
@@ -66,12 +78,101 @@ pub Evidence<Part: Key + Copy + Owned> is StandIn {
       label += 1
     }
 
-    Evidence {
-      total,
-      keeps_failures: false,
-      histories,
-      next_label: label,
-      failures: Failures.new(),
+    failures = match saved.kept_failures {
+      some(kept) => try kept.load(total, saved.groups, histories)
+      none => Failures<Part>.new()
+    }
+
+    keeps_failures = saved.kept_failures is not none
+    Evidence { total, keeps_failures, histories, next_label: label, failures }
+  }
+}
+
+fn Evidence.saved_failures(self) -> SavedFailures<Part> {
+  SavedFailures {
+    runs: @failures.runs.map((parts, times) => SavedFailure { parts, times }),
+    not_kept: @failures_not_kept(),
+  }
+}
+
+// Returns none unless these failures agree with the rest of the batch, which has been loaded.
+fn SavedFailures.load<Part: Key + Copy + Owned>(
+  self,
+  total: Tally,
+  groups: [SavedGroup<Part>],
+  histories: Map<Part, History>,
+) -> Failures<Part>? {
+  var failures = Failures<Part>.new()
+  for run in @runs {
+    if run.times > total.failed - failures.count { return none }
+    if not has_whole_groups(run.parts, groups, histories) { return none }
+    failures.add(run.parts, run.times, histories)
+  }
+
+  if @not_kept != total.failed - failures.count { return none }
+
+  // A part may have been in any number of the failures that weren't kept.
+  kept = failures.counts_without([])
+  for part, history in histories {
+    if not (0 <= history.tally.failed - kept.of(part) <= @not_kept) { return none }
+  }
+
+  failures
+}
+
+// Returns true if each of these parts is in a group, and all the rest of that group is here too.
+fn has_whole_groups<Part: Key + Copy + Owned>(
+  parts: [Part],
+  groups: [SavedGroup<Part>],
+  histories: Map<Part, History>,
+) -> Bool {
+  involved = Set.of(parts)
+  for part in involved {
+    history = histories.get(part) else return false
+    group = groups[history.label - 1].parts
+
+    // Only its first part checks the whole group, so that a large one isn't read once for each
+    // part.
+    if not involved.has(group[0]) { return false }
+    if part == group[0] and not group.all(other => involved.has(other)) { return false }
+  }
+
+  true
+}
+
+// What evidence that keeps no failures is written as in bytes. JSON leaves out a field that's none,
+// but bytes would name it, and a build from before that field would then refuse the whole batch.
+pub data SavedCounts<Part> { total: SavedTally, groups: List<SavedGroup<Part>> }
+
+pub SavedCounts<Part: Bytes<For>> is Bytes
+
+pub Evidence<Part: Key + Copy + Owned + Bytes<For>> is Bytes {
+  fn put_to(self, edit out: bytes.Out, depth: format.Levels) {
+    saved = @stand_in()
+    if saved.kept_failures is none {
+      counts = SavedCounts { total: saved.total, groups: saved.groups }
+      put_bytes<SavedCounts<Part>, For>(counts, edit out, depth)
+    } else {
+      put_bytes<SavedEvidence<Part>, For>(saved, edit out, depth)
     }
   }
+
+  fn get_from<I: format.Reader of bytes.In>(
+    edit input: I,
+    depth: format.Levels,
+  ) -> Evidence<Part>? {
+    Evidence.from_stand_in(try get_bytes<SavedEvidence<Part>, For, I>(edit input, depth))
+  }
+}
+
+// These two say which format is meant, for types that have several.
+fn put_bytes<T: Bytes<For>, For: bytes.Use>(value: T, edit out: bytes.Out, depth: format.Levels) {
+  value.put_to(edit out, depth)
+}
+
+fn get_bytes<T: Bytes<For>, For: bytes.Use, I: format.Reader of bytes.In>(
+  edit input: I,
+  depth: format.Levels,
+) -> T? {
+  T.get_from(edit input, depth)
 }

@@ -1,7 +1,7 @@
 // Takes counts of every size through recording, merging, saving and ranking together.
 import bytes
 import json
-import ochiai { Count, Evidence, Outcome, TooManyRuns }
+import ochiai { Count, Evidence, FailuresNotKept, Outcome, TooManyRuns }
 import ./model { Part, Run, all_parts }
 
 // Counts that are drawn evenly would seldom tie or meet the limit. So each test case has one large
@@ -25,9 +25,11 @@ type Step =
   | reload_bytes(Shard)
 
 // Some evidence, beside the runs that it should describe.
-type Batch { evidence: Evidence<Part>, runs: List<Run> }
+type Batch { evidence: Evidence<Part>, runs: List<Run>, keeps_failures: Bool, kept: Int = 0 }
 
-fn Batch.new() -> Batch { Batch { evidence: Evidence.new(), runs: [] } }
+fn Batch.new(keeps_failures: Bool = false) -> Batch {
+  Batch { evidence: Evidence.new(keeps_failures), runs: [], keeps_failures }
+}
 
 fn Batch.times_for(self, amount: Amount, unit: Unit) -> Count {
   room = Int.max_value() - @runs.sum(run => Int(run.times))
@@ -44,6 +46,7 @@ fn Batch.record(edit self, run: Run) {
   if model.fit(@runs + [run]) {
     @evidence.record(run.parts, run.outcome, run.times)
     @runs.push(run)
+    if @keeps_failures and run.outcome == :failed { @kept += run.times }
   } else {
     expect @evidence.record(run.parts, run.outcome, run.times) fails TooManyRuns {}
   }
@@ -53,6 +56,7 @@ fn Batch.merge(edit self, other: Batch) {
   if model.fit(@runs + other.runs) {
     @evidence.merge(other.evidence)
     @runs += other.runs
+    if @keeps_failures { @kept += other.kept }
   } else {
     expect @evidence.merge(other.evidence) fails TooManyRuns {}
   }
@@ -69,6 +73,7 @@ fn Batch.expect_model(self) {
 
   expect @evidence.ranking() == model.ranking(@runs)
   expect @evidence.ranking_by(part => -part) == model.ranking(@runs, all_parts.reversed())
+  @expect_what_is_left_and_leads()
 
   groups = @evidence.ranking() else return
   for a in groups {
@@ -78,6 +83,23 @@ fn Batch.expect_model(self) {
   }
 
   @expect_comparisons(self)
+}
+
+fn Batch.expect_what_is_left_and_leads(self) {
+  expect @evidence.keeps_failures == @keeps_failures
+  not_kept = model.total(@runs).failed - @kept
+  if not_kept > 0 {
+    expect @evidence.ranking_without([]) fails FailuresNotKept { count: not_kept }
+    expect @evidence.leads() fails FailuresNotKept { count: not_kept }
+    return
+  }
+
+  for part in all_parts {
+    expect @evidence.ranking_without([part]) == model.ranking_without(@runs, [part])
+  }
+
+  expect @evidence.leads() == model.leads(@runs)
+  expect @evidence.leads_by(part => -part) == model.leads(@runs, all_parts.reversed())
 }
 
 // Compares each group here with each in `other`.
@@ -94,7 +116,19 @@ fn Batch.expect_comparisons(self, other: Batch) {
 }
 
 test "counts of any size agree with the model after every step" (steps: List<Step>, unit: Unit) {
-  var shards = List.filled(3, Batch.new())
+  expect_model_throughout(steps, unit, keep_failures: [false, false, false])
+}
+
+test "so do they with failures kept" (steps: List<Step>, unit: Unit) {
+  expect_model_throughout(steps, unit, keep_failures: [true, true, true])
+}
+
+test "so do they with both kinds of evidence" (steps: List<Step>, unit: Unit) {
+  expect_model_throughout(steps, unit, keep_failures: [true, true, false])
+}
+
+fn expect_model_throughout(steps: [Step], unit: Unit, keep_failures: [Bool; 3]) {
+  var shards = keep_failures.map(keeps => Batch.new(keeps))
   for step in steps {
     changed = match step {
       :record(into, parts, outcome, amount) => {
@@ -104,7 +138,7 @@ test "counts of any size agree with the model after every step" (steps: List<Ste
       }
       // The source starts again, so that the model's lists don't keep doubling.
       :merge(into, source) => {
-        merged = replace(edit shards[source], Batch.new())
+        merged = replace(edit shards[source], Batch.new(keep_failures[source]))
         shards[into].merge(merged)
         into
       }
@@ -132,9 +166,10 @@ test "a few runs settle the ties among very many" (
   many: List<model.SmallRun>,
   few: List<model.SmallRun>,
   unit: Unit,
+  keeps_failures: Bool,
 ) {
   scale = unit / max(many.size, 1)
-  var batch = Batch.new(), late = Batch.new()
+  var batch = Batch.new(keeps_failures), late = Batch.new(keeps_failures)
   for run in many { batch.record(Run { ..run, times: run.times * scale }) }
   batch.expect_model()
 

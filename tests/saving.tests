@@ -122,7 +122,12 @@ fn expect_reads_back<P: Key + Copy + Owned + Json + Bytes<bytes.Anywhere>>(
   from_bytes =
     bytes.try_decode<Evidence<P>>(bytes.encode(evidence)) else panic("it was just written")
   for loaded in [from_json, from_bytes] {
-    expect loaded.total == evidence.total
+    expect loaded.total == evidence.total and loaded.keeps_failures == evidence.keeps_failures
+    if evidence.keeps_failures {
+      expect loaded.leads_by(part => parts.find(part) else panic("all are listed"))
+        == evidence.leads_by(part => parts.find(part) else panic("all are listed"))
+    }
+
     for a in parts {
       expect loaded.tally_of(a) == evidence.tally_of(a)
       expect parts.all(b => loaded.separates(a, b) == evidence.separates(a, b))
@@ -138,17 +143,19 @@ fn expect_any_runs_read_back<P: Key + Copy + Owned + Json + Bytes<bytes.Anywhere
   runs: [Picked],
 ) {
   if parts.is_empty() { return }
-  var evidence = Evidence<P>.new()
-  for run in runs {
-    // Runs that don't fit leave evidence that has to read back too.
-    evidence.record(
-      run.positions.map(at => parts[at % parts.size]),
-      run.outcome,
-      run.times,
-    ) catch TooManyRuns(_) {}
-  }
+  for keeps_failures in [false, true] {
+    var evidence = Evidence<P>.new(keeps_failures)
+    for run in runs {
+      // Runs that don't fit leave evidence that has to read back too.
+      evidence.record(
+        run.positions.map(at => parts[at % parts.size]),
+        run.outcome,
+        run.times,
+      ) catch TooManyRuns(_) {}
+    }
 
-  expect_reads_back(evidence, parts)
+    expect_reads_back(evidence, parts)
+  }
 }
 
 test "any text reads back, with any counts" (parts: List<Text>, runs: List<Picked>) {

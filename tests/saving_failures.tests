@@ -1,0 +1,141 @@
+import bytes { Bytes }
+import codec
+import json { Json }
+import ochiai { Count, Evidence, FailuresNotKept, Tally }
+import ./cases { a_without_cache, evidence_a, leads_of_a, ranking_of_a, shown, shown_leads }
+
+fn via_json(evidence: Evidence<Text>) -> Evidence<Text> {
+  json.decode<Evidence<Text>>(json.encode(evidence))
+}
+
+fn via_bytes(evidence: Evidence<Text>) -> Evidence<Text> {
+  bytes.try_decode<Evidence<Text>>(bytes.encode(evidence)) else panic("it was just written")
+}
+
+test "each different failure is saved once, after the groups" {
+  var evidence = Evidence<Text>.new(keeps_failures: true), batch = Evidence<Text>.new(true)
+  evidence.record(["a", "b"], :failed)
+  evidence.record(["b", "a", "b"], :failed)
+  evidence.record(["a", "b"], :passed)
+  batch.record(["b", "a"], :failed, times: 3)
+  evidence.merge(batch)
+
+  saved = `{"total":{"failed":5,"passed":1},`
+    + `"groups":[{"parts":["a","b"],"tally":{"failed":5,"passed":1}}],`
+    + `"kept_failures":{"runs":[{"parts":["a","b"],"times":5}],"not_kept":0}}`
+  expect json.encode(evidence) == saved
+
+  sent = bytes.encode(evidence)
+  expect codec.hex(sent)
+    == "83412706642d9682057b09f700a102ddb318fc056241614162"
+      + "a102997d18fc82182fa5e60501624161416282182fa5e60501"
+  for size in 0..sent.size {
+    expect bytes.try_decode<Evidence<Text>>(sent[..size]) is none
+  }
+}
+
+test "evidence with no runs loads as the kind that it was" {
+  evidence = Evidence<Text>.new(keeps_failures: each(false, true))
+  expect via_json(evidence).keeps_failures == evidence.keeps_failures
+  expect via_bytes(evidence).keeps_failures == evidence.keeps_failures
+}
+
+test "batches of both kinds give the same answers, in any order" {
+  var passes = Evidence<Text>.new()
+  passes.record(["main", "parse"], :passed, times: 2)
+  passes.record(["main", "render"], :passed, times: 4)
+  var first = Evidence<Text>.new(keeps_failures: true), second = copy first
+  first.record(["main", "parse", "cache"], :failed, times: 6)
+  second.record(["main", "render", "font"], :failed, times: 2)
+
+  batches = [passes, via_json(first), via_bytes(second)]
+  var keeping = Evidence<Text>.new(keeps_failures: true), plain = Evidence<Text>.new()
+  for at in each([0, 1, 2], [0, 2, 1], [1, 0, 2], [1, 2, 0], [2, 0, 1], [2, 1, 0]) {
+    keeping.merge(batches[at])
+    plain.merge(batches[at])
+  }
+
+  expect shown(keeping.ranking()) == ranking_of_a
+  expect shown(keeping.ranking_without(["cache"])) == a_without_cache
+  expect shown_leads(keeping.leads()) == leads_of_a
+
+  expect shown(plain.ranking()) == ranking_of_a
+  expect plain.ranking_without(["cache"]) fails FailuresNotKept { count: 8 }
+  expect plain.leads() fails FailuresNotKept { count: 8 }
+}
+
+test "an older batch still loads, and its failures stay not kept" {
+  older = `{"total":{"failed":3,"passed":1},`
+    + `"groups":[{"parts":["font"],"tally":{"failed":3,"passed":1}}]}`
+  var merged = evidence_a()
+  merged.merge(json.decode<Evidence<Text>>(older))
+
+  for evidence in [merged, via_json(merged), via_bytes(merged)] {
+    expect shown(evidence.ranking()).has("font: 5/1 of 11, 0.62")
+    expect evidence.keeps_failures
+    expect evidence.ranking_without(["font"]) fails FailuresNotKept { count: 3 }
+    expect evidence.leads() fails FailuresNotKept { count: 3 }
+  }
+}
+
+fn altered_a(from: Str, to: Str) -> Text {
+  saved = json.encode(evidence_a())
+  expect saved.count(from) == 1
+  saved.replace(from, to)
+}
+
+test "kept failures that disagree with the counts, or lack a count, are refused" {
+  (from, to) = each(
+    (`"times":2`, `"times":3`),
+    (`"times":2`, `"times":1`),
+    (`"times":2`, `"times":9223372036854775807`),
+    (`"times":2`, `"times":-2`),
+    (`"times":2`, `"time":2`),
+    (`"not_kept":0`, `"not_kept":1`),
+    (`"not_kept":0`, `"unkept":0`),
+    (`["main","render","font"]`, `["main","render"]`),
+    (`["main","render","font"]`, `["main","render","font","cache"]`),
+    (`["main","render","font"]`, `["main","render","font","nowhere"]`),
+  )
+  expect json.decode<Evidence<Text>>(altered_a(from, to)) fails json.Error { .. }
+}
+
+test "a saved failure is read as `record` would take it" {
+  saved = altered_a(
+    `{"parts":["main","render","font"],"times":2}`,
+    `{"parts":["font","main","render","font"],"times":1},{"parts":["cache"],"times":0},`
+      + `{"parts":["main","render","font"],"times":1}`,
+  )
+  expect json.encode(json.decode<Evidence<Text>>(saved)) == json.encode(evidence_a())
+}
+
+// What some other writer might send.
+data Batch is Json, Bytes { total: Counts, groups: List<Members>, kept_failures: Kept }
+data Counts { failed: Int, passed: Int }
+data Members { parts: List<Text>, tally: Counts }
+data Kept { runs: List<Failed>, not_kept: Int }
+data Failed { parts: List<Text>, times: Int }
+
+// One group, of a, b and c, was in `failed` of 5 failures. One run is kept, which failed twice.
+fn loads(parts: List<Text>, failed: Int) -> Bool {
+  batch = Batch {
+    total: Counts { failed: 5, passed: 1 },
+    groups: [Members { parts: ["a", "b", "c"], tally: Counts { failed, passed: 1 } }],
+    kept_failures: Kept { runs: [Failed { parts, times: 2 }], not_kept: 3 },
+  }
+
+  from_json = json.try_decode<Evidence<Text>>(json.encode(batch))
+  expect (bytes.try_decode<Evidence<Text>>(bytes.encode(batch)) is none) == (from_json is none)
+  from_json is not none
+}
+
+test "a group may have been in any of the failures that weren't kept, but in no others" {
+  failed = each(0..=5)
+  expect loads(["c", "a", "b"], failed) == (failed >= 2)
+  expect loads([], failed) == (failed <= 3)
+}
+
+test "a kept failure with only some of a group is refused, even if the counts could be right" {
+  parts: List<Text> = each(["a"], ["b"], ["a", "b"], ["b", "c"], ["a", "b", "b"], ["a", "a", "a"])
+  expect not loads(parts, 2)
+}
