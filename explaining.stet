@@ -1,6 +1,7 @@
 // Explains failures one lead at a time. Groups are numbered here, in the order that settles ties.
 
-import ./tally { Count, Tally }
+import ./failures { has_no_repeats }
+import ./tally { Count, Tally, max_runs }
 
 // A run that involved these groups, and failed this many times.
 pub data Failure { groups: List<Size>, times: Count }
@@ -10,8 +11,29 @@ pub data Step { groups: List<Size>, tally: Tally, all_failures: Count }
 
 pub data Explanation { steps: List<Step>, unexplained: Count }
 
-// `tallies` has each group's counts, and `failures` has every failed run.
+// True if each group's count of failures is that of these runs.
+pub spec fn are_counts_of(tallies: [Tally], failures: [Failure]) -> Bool {
+  (every failure in failures {
+    has_no_repeats(failure.groups) and every group in failure.groups { group < tallies.size }
+  })
+    and every group, tally in tallies {
+      tally.failed
+        == failures.sum(failure => if failure.groups.has(group) { failure.times } else { 0 })
+    }
+}
+
 pub fn explain(take tallies: List<Tally>, take failures: List<Failure>) -> Explanation {
+  proved require are_counts_of(tallies, failures),
+    failures.sum(failure => failure.times) <= max_runs
+  claim never panics
+  claim result.steps.sum(step => step.tally.failed) + result.unexplained
+    == failures.sum(failure => failure.times)
+  claim every step in result.steps {
+    step.groups.size > 0
+      and step.tally.failed <= step.all_failures
+      and every group in step.groups { group < tallies.size }
+  }
+
   failures_of = failures_by_group(tallies.size, failures)
   var queue = Heap<Candidate>()
   for group, tally in tallies {
@@ -23,6 +45,23 @@ pub fn explain(take tallies: List<Tally>, take failures: List<Failure>) -> Expla
   var left = Left { count: failures.sum(failure => Int(failure.times)), tallies, failures }
   var steps = List<Step>()
   while queue.pop(ranks_above) is some(Candidate { group, tally }) {
+    invariant left.tallies.size == (old tallies).size and left.failures.size == (old failures).size
+    invariant every number, positions in failures_of {
+      are_failures_of(positions, number, left.failures)
+    }
+
+    invariant every candidate in queue.items() {
+      candidate.group < left.tallies.size and candidate.tally.failed > 0
+    }
+
+    invariant steps.sum(step => step.tally.failed) + left.count
+      == (old failures).sum(failure => failure.times)
+    invariant every step in steps {
+      step.groups.size > 0
+        and step.tally.failed <= step.all_failures
+        and every number in step.groups { number < left.tallies.size }
+    }
+
     current = left.tallies[group]
     if current == tally {
       steps.push(left.take_step(group, failures_of[group]))
@@ -42,19 +81,74 @@ fn ranks_above(a: Candidate, b: Candidate) -> Bool {
 
 // Returns the positions of the failures that each group was in.
 fn failures_by_group(group_count: Size, failures: [Failure]) -> List<List<Size>> {
+  proved require every failure in failures {
+    every group in failure.groups { group < group_count }
+  }
+
+  claim result.size == group_count
+  claim every group, positions in result { are_failures_of(positions, group, failures) }
+
   var failures_of = List.filled(group_count, List<Size>())
   for at, failure in failures {
-    for group in failure.groups { failures_of[group].push(at) }
+    invariant failures_of.size == group_count
+    invariant every group, positions in failures_of {
+      are_failures_of(positions, group, failures[..at])
+    }
+
+    spec earlier = failures_of
+    for done, group in failure.groups {
+      invariant failures_of.size == group_count
+      invariant every number in 0..group_count {
+        every position: Size {
+          failures_of[number].has(position)
+            == (earlier[number].has(position)
+              or (position == at and failure.groups[..done].has(number)))
+        }
+      }
+
+      failures_of[group].push(at)
+    }
   }
 
   failures_of
 }
 
+spec fn are_failures_of(positions: [Size], group: Size, failures: [Failure]) -> Bool {
+  (every at in positions { at < failures.size and failures[at].groups.has(group) })
+    and every at, failure in failures {
+      if failure.groups.has(group) { positions.has(at) }
+    }
+}
+
 // The runs that haven't been set aside. A failure that has been now counts 0 times.
 type Left { count: Count, tallies: List<Tally>, failures: List<Failure> }
+  claim @count == @failures.sum(failure => failure.times) and are_counts_of(@tallies, @failures)
+
+// True if these are the `earlier` failures, with just those that pass the test set aside.
+spec fn Left.follows(self, earlier: Left, is_set_aside: fn(Int) -> Bool) -> Bool {
+  @tallies.size == earlier.tallies.size
+    and @failures.size == earlier.failures.size
+    and (every group, tally in @tallies {
+      tally.passed == earlier.tallies[group].passed
+        and tally.failed <= earlier.tallies[group].failed
+    })
+    and every at, failure in @failures {
+      failure.groups == earlier.failures[at].groups
+        and failure.times == if is_set_aside(at) { 0 } else { earlier.failures[at].times }
+    }
+}
 
 // Sets aside the top group's failures, which are at these positions.
 fn Left.take_step(edit self, top: Size, positions: [Size]) -> Step {
+  proved require top < @tallies.size,
+    @tallies[top].failed > 0,
+    are_failures_of(positions, top, @failures)
+  claim never panics
+  claim @follows(old self, at => (old @failures)[at].groups.has(top))
+  claim result.tally == (old @tallies)[top] and result.all_failures == old @count
+  claim @count == old @count - result.tally.failed
+  claim result.groups.has(top) and every group in result.groups { group < @tallies.size }
+
   (tally, all_failures) = (@tallies[top], @count)
 
   // A group was in the very same failures left if it had as many, and loses them all with these.
@@ -62,15 +156,41 @@ fn Left.take_step(edit self, top: Size, positions: [Size]) -> Step {
   first =
     positions.first_where(at => @failures[at].times > 0) else panic("a lead has a failure left")
   var groups = @failures[first].groups.filter(group => @tallies[group] == tally)
-  for at in positions { @set_aside(at) }
+  for done, at in positions {
+    invariant @follows(old self, each => positions[..done].has(each))
+    invariant @count - @tallies[top].failed == all_failures - tally.failed
+
+    @set_aside(at)
+  }
+
+  prove @tallies[top].failed == 0
   groups.retain(group => @tallies[group].failed == 0)
   groups.sort()
   Step { groups, tally, all_failures }
 }
 
 fn Left.set_aside(edit self, at: Size) {
+  proved require at < @failures.size
+  spec aside = (old @failures)[at]
+  claim never panics
+  claim @follows(old self, each => each == at) and @count == old @count - aside.times
+  claim every group, tally in @tallies {
+    tally.failed
+      == (old @tallies)[group].failed - if aside.groups.has(group) { aside.times } else { 0 }
+  }
+
   times = replace(edit @failures[at].times, 0)
   if times == 0 { return }  // This keeps each failure's groups from being visited more than once.
   @count -= times
-  for group in @failures[at].groups { @tallies[group].failed -= times }
+  for done, group in @failures[at].groups {
+    invariant @tallies.size == old @tallies.size
+    invariant every number, tally in @tallies {
+      tally.passed == (old @tallies)[number].passed
+        and tally.failed
+          == (old @tallies)[number].failed
+            - if aside.groups[..done].has(number) { times } else { 0 }
+    }
+
+    @tallies[group].failed -= times
+  }
 }

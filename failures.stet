@@ -1,10 +1,88 @@
 // Keeps each different failed run once, with the number of times that it happened.
 
-import ./tally { Count }
+import ./tally { Count, max_runs }
 
 pub type Failures<Part: Key + Copy + Owned> {
-  pub readonly runs: Map<List<Part>, Count>,  // Each run lists a part only once.
-  pub readonly count: Count,                  // The sum of their times.
+  pub readonly runs: Map<List<Part>, Count>,
+  pub readonly count: Count,
+}
+  claim @count == @runs.entry_list().sum(run => run.value)
+  claim every parts, _ in @runs { has_no_repeats(parts) }
+
+pub spec fn has_no_repeats<Part: Key>(parts: [Part]) -> Bool {
+  every j in 0..parts.size {
+    every i in 0..j { parts[i] != parts[j] }
+  }
+}
+
+pub spec fn has_same_parts<Part: Key>(a: [Part], b: [Part]) -> Bool {
+  (every part in a { b.has(part) }) and every part in b { a.has(part) }
+}
+
+// True if a run of these parts is left once those that involve a named part are set aside.
+pub spec fn is_left<Part: Key>(parts: [Part], named: [Part]) -> Bool {
+  every part in named { not parts.has(part) }
+}
+
+// How many failures involved this part.
+pub spec fn Failures.count_with(self, part: Part) -> Int { count_with(@runs.entry_list(), part) }
+
+// How many failures involved none of the named parts.
+pub spec fn Failures.left(self, named: [Part]) -> Int { left(@runs.entry_list(), named) }
+
+// How many of those involved this part.
+pub spec fn Failures.left_with(self, named: [Part], part: Part) -> Int {
+  left_with(@runs.entry_list(), named, part)
+}
+
+// True if these are the `earlier` failures, and `times` more that involved these parts.
+pub spec fn Failures.is_after(self, earlier: Failures<Part>, parts: [Part], times: Int) -> Bool {
+  @count == earlier.count + times
+    and (every part: Part {
+      @count_with(part) == earlier.count_with(part) + if parts.has(part) { times } else { 0 }
+    })
+    and (every named: List<Part> {
+      @left(named) == earlier.left(named) + if is_left(parts, named) { times } else { 0 }
+    })
+    and every named: List<Part> {
+      every part: Part {
+        @left_with(named, part)
+          == earlier.left_with(named, part)
+            + if is_left(parts, named) and parts.has(part) { times } else { 0 }
+      }
+    }
+}
+
+pub spec fn Failures.is_sum_of(self, a: Failures<Part>, b: Failures<Part>) -> Bool {
+  @count == a.count + b.count
+    and (every part: Part { @count_with(part) == a.count_with(part) + b.count_with(part) })
+    and (every named: List<Part> { @left(named) == a.left(named) + b.left(named) })
+    and every named: List<Part> {
+      every part: Part {
+        @left_with(named, part) == a.left_with(named, part) + b.left_with(named, part)
+      }
+    }
+}
+
+spec fn count_with<Part: Key>(runs: [MapEntry<List<Part>, Count>], part: Part) -> Int {
+  runs.sum(run => if run.key.has(part) { run.value } else { 0 })
+}
+
+spec fn left<Part: Key>(runs: [MapEntry<List<Part>, Count>], named: [Part]) -> Int {
+  runs.sum(run => if is_left(run.key, named) { run.value } else { 0 })
+}
+
+spec fn left_with<Part: Key>(
+  runs: [MapEntry<List<Part>, Count>],
+  named: [Part],
+  part: Part,
+) -> Int {
+  runs.sum(run => if is_left(run.key, named) and run.key.has(part) { run.value } else { 0 })
+}
+
+// The runs that a loop has visited, when this many remain.
+spec fn Failures.before(self, remaining: Int) -> [MapEntry<List<Part>, Count>] {
+  if 0 <= remaining <= @runs.size { @runs.entry_list()[..@runs.size - remaining] } else { [] }
 }
 
 pub fn Failures.new() -> Failures<Part> { Failures { runs: Map(), count: 0 } }
@@ -16,6 +94,11 @@ pub fn Failures.add<Part: Key + Copy + Owned, V>(
   times: Count,
   known: Map<Part, V>,
 ) {
+  proved require @count + times <= max_runs, every part in parts { known.has(part) }
+  claim never panics
+  claim @is_after(old self, parts, times)
+  claim every run, _ in @runs { (old @runs).has(run) or has_same_parts(run, parts) }
+
   if times == 0 { return }
   @count += times
   @runs.get_or_insert(in_arrival_order(parts, known), 0) += times
@@ -26,7 +109,41 @@ pub fn Failures.add_all<Part: Key + Copy + Owned, V>(
   other: Failures<Part>,
   known: Map<Part, V>,
 ) {
-  for parts, times in other.runs { @add(parts, times, known) }
+  proved require @count + other.count <= max_runs
+  proved require every parts, _ in other.runs {
+    every part in parts { known.has(part) }
+  }
+
+  claim never panics
+  claim @is_sum_of(old self, other)
+  claim every run, _ in @runs {
+    (old @runs).has(run) or any parts, _ in other.runs { has_same_parts(run, parts) }
+  }
+
+  for parts, times in other.runs {
+    invariant every run, _ in @runs {
+      (old @runs).has(run) or any theirs, _ in other.runs { has_same_parts(run, theirs) }
+    }
+
+    invariant @count == old @count + other.before(_rest.size()).sum(run => run.value)
+    invariant every part: Part {
+      @count_with(part)
+        == (old self).count_with(part) + count_with(other.before(_rest.size()), part)
+    }
+
+    invariant every named: List<Part> {
+      @left(named) == (old self).left(named) + left(other.before(_rest.size()), named)
+    }
+
+    invariant every named: List<Part> {
+      every part: Part {
+        @left_with(named, part)
+          == (old self).left_with(named, part) + left_with(other.before(_rest.size()), named, part)
+      }
+    }
+
+    @add(parts, times, known)
+  }
 }
 
 // How many failed runs there are in all, and how many of them involved each part.
@@ -36,12 +153,35 @@ pub fn Counts.of(self, part: Part) -> Count { @by_part.get(part) else 0 }
 
 // Counts the runs that involved none of the `named` parts.
 pub fn Failures.counts_without(self, named: [Part]) -> Counts<Part> {
+  claim never panics
+  claim result.all == @left(named)
+  claim every part: Part { result.of(part) == @left_with(named, part) }
+  claim every part: Part {
+    result.of(part) <= result.all and result.of(part) <= @count_with(part)
+  }
+
   is_named = Set.of(named)
   var all = 0, by_part = Map<Part, Count>()
   for parts, times in @runs {
+    invariant all == left(@before(_rest.size()), named)
+      and 0 <= all <= @before(_rest.size()).sum(run => run.value)
+    invariant every part: Part {
+      (by_part.get(part) else 0) == left_with(@before(_rest.size()), named, part)
+    }
+
+    invariant every _, count in by_part { count <= all }
+
     if parts.any(part => is_named.has(part)) { continue }
+    spec earlier = by_part
     all += times
-    for part in parts { by_part.get_or_insert(part, 0) += times }
+    for at, part in parts {
+      invariant every each: Part {
+        (by_part.get(each) else 0)
+          == (earlier.get(each) else 0) + if parts[..at].has(each) { times } else { 0 }
+      }
+
+      by_part.get_or_insert(part, 0) += times
+    }
   }
 
   Counts { all, by_part }
@@ -50,6 +190,9 @@ pub fn Failures.counts_without(self, named: [Part]) -> Counts<Part> {
 // Lists each of these parts once, in an order that doesn't depend on how they were given, so that a
 // repeat of a run is recognized. Parts may have no `<`, but each keeps its position in `known`.
 fn in_arrival_order<Part: Key + Copy + Owned, V>(parts: [Part], known: Map<Part, V>) -> List<Part> {
+  proved require every part in parts { known.has(part) }
+  claim has_same_parts(result, parts) and has_no_repeats(result)
+
   var positions = parts.map(part => known.position(part) else panic("a run's parts are known"))
   positions.sort()
   positions.dedup()

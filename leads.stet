@@ -38,19 +38,17 @@ pub fn Evidence.leads_by<Part: Key + Copy + Owned, K: Ordered>(
 
 // `parts` is all the parts, in the user's order.
 fn Evidence.leads_among(self, parts: [Part]) -> Leads<Part> {
-  proved require @is_listed_by(parts)
+  proved require @is_listed_by(parts), @failures.count == @total.failed
+  claim never panics
+  claim result.leads.sum(lead => lead.explains()) + result.unexplained == @total.failed
 
   groups = @grouped(parts)
+  tallies = groups.map(group => group.tally)
+  proof @grouping_is_disjoint(groups, parts)
+  failures = numbered(@failures, groups)
+  proof @numbering_keeps_counts(failures, groups, tallies)
 
-  // A failure has all of a group or none of it, so the first part stands for the group.
-  var number_of = Map<Part, Size>()
-  for number, group in groups { number_of[group.parts[0]] = number }
-  failures = @failures.runs.map((involved, times) => explaining.Failure {
-    groups: involved.filter_map(part => number_of.get(part)),
-    times,
-  })
-
-  explanation = explaining.explain(groups.map(group => group.tally), failures)
+  explanation = explaining.explain(tallies, failures)
   leads = explanation.steps.map(step => Lead {
     groups: step.groups.map(number => Group {
       parts: groups[number].parts,
@@ -60,4 +58,49 @@ fn Evidence.leads_among(self, parts: [Part]) -> Leads<Part> {
   })
 
   Leads { leads, unexplained: explanation.unexplained }
+}
+
+// Returns the kept failures, with the positions of their groups in place of their parts.
+fn numbered<Part: Key + Copy + Owned>(
+  kept: Failures<Part>,
+  groups: [Group<Part>],
+) -> List<explaining.Failure> {
+  proved require every group in groups { group.parts.size > 0 }
+  proved require every j in 0..groups.size {
+    every i in 0..j { groups[i].parts[0] != groups[j].parts[0] }
+  }
+
+  claim are_numbered(result, kept.runs.entry_list(), groups)
+
+  // A failure has all of a group or none of it, so the first part stands for the group.
+  var number_of = Map<Part, Size>()
+  for number, group in groups {
+    invariant every done in 0..number { number_of.get(groups[done].parts[0]) == done }
+    invariant every part, done in number_of { done < number and groups[done].parts[0] == part }
+
+    number_of[group.parts[0]] = number
+  }
+
+  kept.runs.map((parts, times) => explaining.Failure {
+    groups: numbers_of(parts, number_of),
+    times,
+  })
+}
+
+fn numbers_of<Part: Key>(parts: [Part], number_of: Map<Part, Size>) -> List<Size> {
+  claim every number in result {
+    any part in parts { number_of.get(part) == number }
+  }
+
+  claim every part in parts {
+    if number_of.get(part) is some(number) { result.has(number) }
+  }
+
+  claim if has_no_repeats(parts) and every a, x in number_of {
+    every b, y in number_of { a == b or x != y }
+  } {
+    has_no_repeats(result)
+  }
+
+  parts.filter_map(part => number_of.get(part))
 }

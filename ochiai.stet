@@ -5,10 +5,10 @@ pub module
 must only panic explicitly
 
 part leads, ranking, ranking_rules, saving, saving_rules, whats_left
-part proofs/ranking, proofs/saving, proofs/uniqueness
+part proofs/keeping, proofs/leads, proofs/ranking, proofs/saving, proofs/uniqueness
 
 import ./explaining
-import ./failures { Failures }
+import ./failures { Failures, has_no_repeats, has_same_parts, is_left }
 import ./labels { Label, Relabeling, unseen }
 import ./tally { is_sum }
 
@@ -49,6 +49,47 @@ pub type Evidence<Part: Key + Copy + Owned> {
   claim every _, a in @histories {
     every _, b in @histories { a.label != b.label or a.tally == b.tally }
   }
+  claim @keeps_failures or @failures.runs.is_empty()
+  claim @failures.count <= @total.failed
+  claim are_counted_in(@failures, @total, @histories)
+  claim have_whole_groups(@failures, @histories)
+
+// True if each part's failures are those that were kept, and at most all of the others.
+spec fn are_counted_in<Part: Key + Copy + Owned>(
+  kept: Failures<Part>,
+  total: Tally,
+  histories: Map<Part, History>,
+) -> Bool {
+  every part: Part {
+    0
+      <= (histories.get(part) else History {}).tally.failed - kept.count_with(part)
+      <= total.failed - kept.count
+  }
+}
+
+// True if each of these parts has been in a run, and all the rest of its group is here too.
+spec fn is_whole_groups<Part: Key + Copy + Owned>(
+  parts: [Part],
+  histories: Map<Part, History>,
+) -> Bool {
+  every part in parts {
+    histories.has(part) and every other: Part {
+      if label_in(histories, other) == label_in(histories, part) { parts.has(other) }
+    }
+  }
+}
+
+spec fn have_whole_groups<Part: Key + Copy + Owned>(
+  kept: Failures<Part>,
+  histories: Map<Part, History>,
+) -> Bool {
+  opaque
+  every parts, _ in kept.runs { is_whole_groups(parts, histories) }
+}
+
+spec fn label_in<Part: Key>(histories: Map<Part, History>, part: Part) -> Int {
+  (histories.get(part) else History {}).label
+}
 
 // Returns evidence with no runs. With `keeps_failures`, it also keeps each different failed run,
 // which `ranking_without` and `leads` need.
@@ -118,6 +159,11 @@ pub fn Evidence.record(edit self, parts: [Part], outcome: Outcome, times: Count 
     }
   }
 
+  claim @keeps_failures == old @keeps_failures
+  claim if succeeds {
+    @failures.is_after(old @failures, parts, if @keeps_failures { failures } else { 0 })
+  }
+
   if times == 0 { return }  // No run took place, so no parts were separated.
   added = match outcome {
     :failed => Tally { failed: times }
@@ -145,7 +191,12 @@ pub fn Evidence.record(edit self, parts: [Part], outcome: Outcome, times: Count 
   }
 
   @next_label = relabeling.first_unused()
-  if @keeps_failures and outcome == :failed { @failures.add(parts, times, @histories) }
+  proof groups_stay_whole(@failures, old @histories, @histories)
+  if @keeps_failures and outcome == :failed {
+    prove is_whole_groups(parts, @histories)
+    @failures.add(parts, times, @histories)
+    proof adding_keeps_groups_whole(@failures, old @failures, parts, @histories)
+  }
 }
 
 // Adds all the runs of other evidence, as if each had been recorded here. Runs have no identity, so
@@ -172,6 +223,9 @@ pub fn Evidence.merge(edit self, other: Evidence<Part>) fails TooManyRuns {
     }
   }
 
+  claim @keeps_failures == old @keeps_failures
+  claim if succeeds and @keeps_failures { @failures.is_sum_of(old @failures, other.failures) }
+
   @total = @total.checked_add(other.total) else fail TooManyRuns {}
 
   var relabeling = Relabeling(@next_label)
@@ -196,7 +250,12 @@ pub fn Evidence.merge(edit self, other: Evidence<Part>) fails TooManyRuns {
   }
 
   @next_label = relabeling.first_unused()
-  if @keeps_failures { @failures.add_all(other.failures, @histories) }
+  proof groups_stay_whole(@failures, old @histories, @histories)
+  if @keeps_failures {
+    proof groups_stay_whole(other.failures, other.histories, @histories)
+    @failures.add_all(other.failures, @histories)
+    proof merging_keeps_groups_whole(@failures, old @failures, other.failures, @histories)
+  }
 }
 
 // Adds what some further runs say about the same part.

@@ -2,7 +2,7 @@
 // is only here for its proofs, and users can't import it.
 import bytes { Bytes }
 import json { Json }
-import ./ochiai { Evidence, Group, Outcome, SavedEvidence, TooManyRuns }
+import ./ochiai { Evidence, Group, Leads, Outcome, SavedEvidence, TooManyRuns }
 import ./tally
 
 pub data Run { parts: List<Int>, outcome: Outcome }
@@ -202,6 +202,12 @@ pub fn rank_names(evidence: Evidence<Text>) -> List<Group<Text>>? { evidence.ran
 pub fn rank_names_by_size(evidence: Evidence<Text>) -> List<Group<Text>>? {
   evidence.ranking_by(name => name.size)
 }
+
+pub fn rank_names_without(evidence: Evidence<Text>, named: [Text]) -> List<Group<Text>>? {
+  evidence.ranking_without(named)
+}
+
+pub fn lead_to_names(evidence: Evidence<Text>) -> Leads<Text> { evidence.leads() }
 
 pub fn send_names(batch: Evidence<Text>, as_json: Bool) -> Evidence<Text>? {
   if as_json { via_json(batch) } else { via_bytes(batch) }

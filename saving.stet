@@ -40,8 +40,9 @@ pub Evidence<Part: Key + Copy + Owned> is StandIn {
     claim never panics
     claim result.is_valid() and @is_saved_as(result)
 
-    groups = @grouped(@histories.keys())
-    SavedEvidence {
+    parts = @histories.keys()
+    groups = @grouped(parts)
+    saved = SavedEvidence {
       total: SavedTally(@total),
       groups: groups.map(group => SavedGroup {
         parts: group.parts,
@@ -49,6 +50,16 @@ pub Evidence<Part: Key + Copy + Owned> is StandIn {
       }),
       kept_failures: if @keeps_failures { @saved_failures() } else { none },
     }
+
+    proof @grouping_is_disjoint(groups, parts)
+    prove saved.groups.size == groups.size and every at, group in saved.groups {
+      group.parts == groups[at].parts and group.tally.says(groups[at].tally)
+    }
+
+    prove saved.has_valid_groups()
+    prove @has_groups_saved_as(saved)
+    proof if saved.kept_failures is some(kept) { @saved_failures_are_valid(saved, kept) }
+    saved
   }
 
   fn from_stand_in(take saved: SavedEvidence<Part>) -> Evidence<Part>? {
@@ -79,7 +90,7 @@ pub Evidence<Part: Key + Copy + Owned> is StandIn {
     }
 
     failures = match saved.kept_failures {
-      some(kept) => try kept.load(total, saved.groups, histories)
+      some(kept) => try kept.load(saved.total, saved.groups, histories)
       none => Failures<Part>.new()
     }
 
@@ -89,6 +100,9 @@ pub Evidence<Part: Key + Copy + Owned> is StandIn {
 }
 
 fn Evidence.saved_failures(self) -> SavedFailures<Part> {
+  claim are_saved_as(@failures, result.runs) and result.not_kept == @total.failed - @failures.count
+  claim every run in result.runs { is_whole_groups(run.parts, @histories) }
+
   SavedFailures {
     runs: @failures.runs.map((parts, times) => SavedFailure { parts, times }),
     not_kept: @failures_not_kept(),
@@ -98,22 +112,45 @@ fn Evidence.saved_failures(self) -> SavedFailures<Part> {
 // Returns none unless these failures agree with the rest of the batch, which has been loaded.
 fn SavedFailures.load<Part: Key + Copy + Owned>(
   self,
-  total: Tally,
+  total: SavedTally,
   groups: [SavedGroup<Part>],
   histories: Map<Part, History>,
 ) -> Failures<Part>? {
+  proved require is_loaded(histories, groups, groups.size, [])
+  claim never panics
+  claim (result is not none) == @is_valid(total, groups)
+  claim if result is some(kept) {
+    are_saved_as(kept, @runs)
+      and kept.count <= total.failed
+      and are_counted_in(kept, total.counts(), histories)
+      and have_whole_groups(kept, histories)
+  }
+
   var failures = Failures<Part>.new()
-  for run in @runs {
+  for at, run in @runs {
+    invariant failures.count <= total.failed and are_saved_as(failures, @runs[..at])
+    invariant every done in @runs[..at] { is_made_of(done.parts, groups) }
+    invariant have_whole_groups(failures, histories)
+
+    prove @runs[..at].sum(done => done.times) + run.times <= @runs.sum(each => each.times)
     if run.times > total.failed - failures.count { return none }
     if not has_whole_groups(run.parts, groups, histories) { return none }
+    spec earlier = failures
     failures.add(run.parts, run.times, histories)
+    proof adding_keeps_groups_whole(failures, earlier, run.parts, histories)
   }
 
   if @not_kept != total.failed - failures.count { return none }
 
   // A part may have been in any number of the failures that weren't kept.
   kept = failures.counts_without([])
+  prove every part: Part {
+    kept.of(part) == failures.count_with(part) and kept.of(part) == times_with(@runs, part)
+  }
+
   for part, history in histories {
+    prove groups[history.label - 1].parts.has(part)
+      and groups[history.label - 1].tally.failed == history.tally.failed
     if not (0 <= history.tally.failed - kept.of(part) <= @not_kept) { return none }
   }
 
@@ -126,8 +163,17 @@ fn has_whole_groups<Part: Key + Copy + Owned>(
   groups: [SavedGroup<Part>],
   histories: Map<Part, History>,
 ) -> Bool {
+  proved require is_loaded(histories, groups, groups.size, [])
+  claim never panics
+  claim result == is_made_of(parts, groups)
+  claim if result { is_whole_groups(parts, histories) }
+
   involved = Set.of(parts)
   for part in involved {
+    invariant every done in parts {
+      _rest.has(done) or is_with_its_group(done, parts, groups, histories)
+    }
+
     history = histories.get(part) else return false
     group = groups[history.label - 1].parts
 
@@ -137,6 +183,7 @@ fn has_whole_groups<Part: Key + Copy + Owned>(
     if part == group[0] and not group.all(other => involved.has(other)) { return false }
   }
 
+  proof whole_by_first_parts(parts, groups, histories)
   true
 }
 

@@ -42,7 +42,8 @@ pub fn Evidence.ranking_without_by<Part: Key + Copy + Owned, K: Ordered>(
 
 // `parts` is all the parts, in the user's order.
 fn Evidence.ranked_without(self, named: [Part], parts: [Part]) -> List<Group<Part>>? {
-  proved require @is_listed_by(parts)
+  proved require @is_listed_by(parts), @failures.count == @total.failed
+  claim never panics
 
   left = @failures.counts_without(named)
   if left.all == 0 { return none }
@@ -53,5 +54,7 @@ fn Evidence.ranked_without(self, named: [Part], parts: [Part]) -> List<Group<Par
 
 // Returns this group with the counts that it has once some failures have been set aside.
 fn Group.with_failures<Part: Copy>(self, failed: Count, all_failures: Count) -> Group<Part> {
+  proved require failed <= @tally.failed, failed <= all_failures
+
   Group { parts: @parts, tally: Tally { failed, passed: @tally.passed }, all_failures }
 }

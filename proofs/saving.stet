@@ -28,3 +28,89 @@ spec fn is_loaded<Part: Key + Copy + Owned>(
         }
     }
 }
+
+// Groups that start with different parts have no part in common.
+proof fn Evidence.grouping_is_disjoint(self, groups: [Group<Part>], parts: [Part]) {
+  require @is_grouping(groups, (a, b) => is_earlier(parts, a, b))
+  require every j in 0..groups.size {
+    every i in 0..j {
+      starts_before(groups[i], groups[j], (a, b) => is_earlier(parts, a, b))
+    }
+  }
+
+  claim every j in 0..groups.size {
+    every i in 0..j {
+      every part in groups[i].parts { not groups[j].parts.has(part) }
+    }
+  }
+
+  claim every group in groups { has_no_repeats(group.parts) }
+
+  prove every a in groups {
+    every b in groups {
+      every part in a.parts {
+        if b.parts.has(part) { a == b }
+      }
+    }
+  } by {
+    @same_group(a, b, part, (x, y) => is_earlier(parts, x, y))
+  }
+}
+
+proof fn Evidence.saved_failures_are_valid(
+  self,
+  saved: SavedEvidence<Part>,
+  kept: SavedFailures<Part>,
+) {
+  require @has_groups_saved_as(saved), are_saved_as(@failures, kept.runs)
+  require kept.not_kept == @total.failed - @failures.count
+  require every run in kept.runs { is_whole_groups(run.parts, @histories) }
+  claim kept.is_valid(saved.total, saved.groups)
+
+  prove every run in kept.runs { is_made_of(run.parts, saved.groups) } by {
+    prove every part in run.parts { @tally_of(part) != Tally {} }
+    prove every group in saved.groups {
+      every a in group.parts {
+        every b in group.parts { label_in(@histories, a) == label_in(@histories, b) }
+      }
+    }
+  }
+}
+
+// True if the first part of this one's group is among `parts`, and so are the rest if this is it.
+spec fn is_with_its_group<Part: Key + Copy + Owned>(
+  part: Part,
+  parts: [Part],
+  groups: [SavedGroup<Part>],
+  histories: Map<Part, History>,
+) -> Bool {
+  histories.get(part) is some(history)
+    and groups.get(history.label - 1) is some(group)
+    and group.parts.size > 0
+    and parts.has(group.parts[0])
+    and if part == group.parts[0] {
+      every other in group.parts { parts.has(other) }
+    }
+}
+
+proof fn whole_by_first_parts<Part: Key + Copy + Owned>(
+  parts: [Part],
+  groups: [SavedGroup<Part>],
+  histories: Map<Part, History>,
+) {
+  require is_loaded(histories, groups, groups.size, [])
+  require every part in parts { is_with_its_group(part, parts, groups, histories) }
+  claim is_made_of(parts, groups) and is_whole_groups(parts, histories)
+
+  prove every index, group in groups {
+    every a in group.parts {
+      if parts.has(a) {
+        every b in group.parts { parts.has(b) }
+      }
+    }
+  } by {
+    prove label_in(histories, a) == index + 1
+    prove parts.has(group.parts[0]) and label_in(histories, group.parts[0]) == index + 1
+    prove is_with_its_group(group.parts[0], parts, groups, histories)
+  }
+}
