@@ -4,8 +4,13 @@ pub module
 
 must only panic explicitly
 
-part leads, ranking, ranking_rules, saving, saving_rules, whats_left
-part proofs/keeping, proofs/leads, proofs/ranking, proofs/saving, proofs/uniqueness
+part leads, ranking, ranking_rules, saving, saving_rules, whats_left, whats_left_rules
+part proofs/keeping
+part proofs/leads
+part proofs/ranking
+part proofs/saving
+part proofs/uniqueness
+part proofs/whats_left
 
 import ./explaining
 import ./failures { Failures, has_no_repeats, has_same_parts, is_left }
@@ -161,6 +166,11 @@ pub fn Evidence.record(edit self, parts: [Part], outcome: Outcome, times: Count 
 
   claim @keeps_failures == old @keeps_failures
   claim if succeeds {
+    @failures_not_kept()
+      == (old self).failures_not_kept() + if @keeps_failures { 0 } else { failures }
+  }
+
+  claim if succeeds {
     @failures.is_after(old @failures, parts, if @keeps_failures { failures } else { 0 })
   }
 
@@ -224,6 +234,12 @@ pub fn Evidence.merge(edit self, other: Evidence<Part>) fails TooManyRuns {
   }
 
   claim @keeps_failures == old @keeps_failures
+  claim if succeeds {
+    @failures_not_kept()
+      == (old self).failures_not_kept()
+        + if @keeps_failures { other.failures_not_kept() } else { other.total.failed }
+  }
+
   claim if succeeds and @keeps_failures { @failures.is_sum_of(old @failures, other.failures) }
 
   @total = @total.checked_add(other.total) else fail TooManyRuns {}

@@ -2,7 +2,10 @@
 // is only here for its proofs, and users can't import it.
 import bytes { Bytes }
 import json { Json }
-import ./ochiai { Evidence, Group, Leads, Outcome, SavedEvidence, TooManyRuns }
+import ./failures { is_left }
+import ./ochiai {
+  Evidence, FailuresNotKept, Group, Leads, Outcome, SavedCounts, SavedEvidence, TooManyRuns,
+}
 import ./tally
 
 pub data Run { parts: List<Int>, outcome: Outcome }
@@ -61,13 +64,16 @@ pub fn merge_batches(
   ours.merge(theirs)
 }
 
-// Evidence that's saved always loads, with the same counts and groups.
+// Evidence that's saved always loads, with the same counts, groups, kind and kept failures.
 //
 // `json.encode` and `json.decode` call `stand_in` and `from_stand_in` themselves. These laws spell
 // those calls out, since the formats' own laws don't cover a stand-in that drops something, as ours
 // drops the labels.
 fn via_json<Part: Key + Copy + Owned + Json>(evidence: Evidence<Part>) -> Evidence<Part>? {
   claim result is some(loaded) and loaded.agrees_with(evidence)
+  claim result is some(loaded)
+    and loaded.keeps_failures == evidence.keeps_failures
+    and loaded.keeps_the_same_as(evidence)
 
   saved = json.encode(evidence.stand_in())
   Evidence.from_stand_in(try json.try_decode<SavedEvidence<Part>>(saved))
@@ -77,9 +83,20 @@ fn via_bytes<Part: Key + Copy + Owned + Bytes<bytes.Anywhere>>(
   evidence: Evidence<Part>,
 ) -> Evidence<Part>? {
   claim result is some(loaded) and loaded.agrees_with(evidence)
+  claim result is some(loaded)
+    and loaded.keeps_failures == evidence.keeps_failures
+    and loaded.keeps_the_same_as(evidence)
 
-  saved = bytes.encode(evidence.stand_in())
-  Evidence.from_stand_in(try bytes.try_decode<SavedEvidence<Part>>(saved))
+  saved = evidence.stand_in()
+  if saved.kept_failures is not none {
+    return Evidence.from_stand_in(try bytes.try_decode<SavedEvidence<Part>>(bytes.encode(saved)))
+  }
+
+  // The real reader takes these bytes as a SavedEvidence directly, which the format's laws don't
+  // cover.
+  sent = bytes.encode(SavedCounts { total: saved.total, groups: saved.groups })
+  counts = try bytes.try_decode<SavedCounts<Part>>(sent)
+  Evidence.from_stand_in(SavedEvidence { total: counts.total, groups: counts.groups })
 }
 
 // So a batch that crosses processes still describes its runs, and the other laws here cover it.
@@ -194,6 +211,180 @@ pub proof fn worse_counts_come_first(evidence: Evidence<Int>, i: Int, j: Int) {
   if evidence.ranking() is some(groups) and 0 <= i < j < groups.size {
     tally.worse_counts_outscore(groups[j].tally, groups[i].tally)
   }
+}
+
+// True if this is a failure that involved none of the named parts.
+spec fn Run.is_failure_left(self, named: [Int]) -> Bool {
+  @outcome == :failed and is_left(@parts, named)
+}
+
+// True if the evidence has kept just the failures among these runs.
+pub spec fn keeps(evidence: Evidence<Int>, runs: [Run]) -> Bool {
+  evidence.failures_not_kept() == 0
+    and (every named: List<Int> {
+      evidence.failures_left(named) == runs.count(run => run.is_failure_left(named))
+    })
+    and every named: List<Int> {
+      every part: Int {
+        evidence.failures_left_with(named, part)
+          == runs.count(run => run.is_failure_left(named) and run.parts.has(part))
+      }
+    }
+}
+
+pub fn start_keeping() -> Evidence<Int> {
+  claim result.keeps_failures and describes(result, []) and keeps(result, [])
+
+  Evidence.new(keeps_failures: true)
+}
+
+pub fn record_and_keep(edit evidence: Evidence<Int>, runs: [Run], run: Run, repeats: [Run])
+    fails TooManyRuns {
+  proved require evidence.keeps_failures,
+    keeps(evidence, runs),
+    every repeat in repeats { repeat == run }
+  claim if succeeds { keeps(evidence, runs + repeats) }
+
+  evidence.record(run.parts, run.outcome, times: repeats.size)
+}
+
+pub fn merge_and_keep(
+  edit ours: Evidence<Int>,
+  theirs: Evidence<Int>,
+  our_runs: [Run],
+  their_runs: [Run],
+) fails TooManyRuns {
+  proved require ours.keeps_failures, keeps(ours, our_runs), keeps(theirs, their_runs)
+  claim if succeeds { keeps(ours, our_runs + their_runs) }
+
+  ours.merge(theirs)
+}
+
+// Evidence of either kind has kept all its failures if it has none.
+pub proof fn passes_need_no_keeping(evidence: Evidence<Int>, runs: [Run]) {
+  require describes(evidence, runs), evidence.total.failed == 0
+  claim keeps(evidence, runs)
+
+  prove every run in runs { run.outcome != :failed }
+}
+
+pub fn send_and_keep(batch: Evidence<Int>, runs: [Run], as_json: Bool) -> Evidence<Int>? {
+  proved require keeps(batch, runs)
+  claim result is some(received) and keeps(received, runs)
+
+  if as_json { via_json(batch) } else { via_bytes(batch) }
+}
+
+// What's left has the counts of evidence that never had the runs that were set aside.
+pub fn rank_what_is_left(
+  evidence: Evidence<Int>,
+  never_had: Evidence<Int>,
+  runs: [Run],
+  named: List<Int>,
+) -> List<Group<Int>>? fails FailuresNotKept {
+  proved require describes(evidence, runs), keeps(evidence, runs)
+  proved require describes(
+    never_had,
+    runs.filter(run => run.outcome == :passed or run.is_failure_left(named)),
+  )
+  claim succeeds and (result is none) == (never_had.total.failed == 0)
+  claim if succeeds and result is some(groups) {
+    every group in groups {
+      group.all_failures == never_had.total.failed
+        and every part in group.parts { group.tally == never_had.tally_of(part) }
+    }
+  }
+
+  prove never_had.total.failed == evidence.failures_left(named)
+  prove every part: Int {
+    never_had.tally_of(part).failed == evidence.failures_left_with(named, part)
+  } by {
+    setting_aside_counts(runs, named, part)
+  }
+
+  prove every part: Int {
+    never_had.tally_of(part).passed == evidence.tally_of(part).passed
+  }
+
+  evidence.ranking_without(named)
+}
+
+proof fn setting_aside_counts(runs: [Run], named: [Int], part: Int) {
+  claim runs
+      .filter(run => run.outcome == :passed or run.is_failure_left(named))
+      .count(run => run.outcome == :failed and run.parts.has(part))
+    == runs.count(run => run.is_failure_left(named) and run.parts.has(part))
+}
+
+// True if both have all of the same runs, which may have come in any order.
+pub spec fn keep_the_same_runs(
+  a: Evidence<Int>,
+  b: Evidence<Int>,
+  runs: [Run],
+  shuffled: [Run],
+) -> Bool {
+  describes(a, runs)
+    and keeps(a, runs)
+    and describes(b, shuffled)
+    and keeps(b, shuffled)
+    and is_permutation(runs, shuffled)
+}
+
+proof fn same_runs_agree(a: Evidence<Int>, b: Evidence<Int>, runs: [Run], shuffled: [Run]) {
+  require keep_the_same_runs(a, b, runs, shuffled)
+  claim a.agrees_with(b) and a.keeps_the_same_as(b) and a.failures_not_kept() == 0
+}
+
+// Evidence of the same runs leaves the same ranking, by `<` or by any key that gives an Int.
+pub fn order_is_ignored_by_what_is_left(
+  a: Evidence<Int>,
+  b: Evidence<Int>,
+  runs: [Run],
+  shuffled: [Run],
+  named: List<Int>,
+  places: Map<Int, Int>,
+) -> Bool {
+  proved require keep_the_same_runs(a, b, runs, shuffled)
+  claim result
+
+  proof same_runs_agree(a, b, runs, shuffled)
+  leave_the_same(a, b, named) and leave_the_same_by(part => places.get(part) else 0, a, b, named)
+}
+
+fn leave_the_same(a: Evidence<Int>, b: Evidence<Int>, named: List<Int>) -> Bool {
+  proved require a.agrees_with(b), a.keeps_the_same_as(b), a.failures_not_kept() == 0
+  claim result
+
+  ours = a.ranking_without(named) catch _ { return false }
+  theirs = b.ranking_without(named) catch _ { return false }
+  proof if ours is some(our_groups) and theirs is some(their_groups) {
+    a.rankings_without_agree(b, named, our_groups, their_groups, (x, y) => x < y)
+  }
+
+  ours == theirs
+}
+
+fn leave_the_same_by(
+  key: pure fn(Int) -> Int,
+  a: Evidence<Int>,
+  b: Evidence<Int>,
+  named: List<Int>,
+) -> Bool {
+  proved require a.agrees_with(b), a.keeps_the_same_as(b), a.failures_not_kept() == 0
+  claim result
+
+  proof a.ties_agree(b, (x, y) => key(x) < key(y))
+  ours = a.ranking_without_by(named, key) catch _ {
+    _ = b.ranking_without_by(named, key) catch _ { return true }
+    return false
+  }
+
+  theirs = b.ranking_without_by(named, key) catch _ { return false }
+  proof if ours is some(our_groups) and theirs is some(their_groups) {
+    a.rankings_without_agree(b, named, our_groups, their_groups, (x, y) => key(x) < key(y))
+  }
+
+  ours == theirs
 }
 
 // Generic code is proved only for the types and keys that something calls it with.

@@ -25,8 +25,26 @@ pub fn Evidence.ranking_without<Part: Key + Copy + Owned + Ordered>(
   self,
   named: [Part],
 ) -> List<Group<Part>>? fails FailuresNotKept {
+  claim never panics
+  claim if @failures_not_kept() > 0 {
+    fails FailuresNotKept(refusal) and refusal.count == @failures_not_kept()
+  } else {
+    succeeds
+  }
+
+  claim if succeeds { (result is none) == (@failures_left(named) == 0) }
+  claim if succeeds and result is some(groups) {
+    @is_ranking_without(named, groups, (a, b) => a < b)
+  }
+
   @check_failures_kept()
-  @ranked_without(named, @parts_in_order())
+  parts = @parts_in_order()
+  ranking = @ranked_without(named, parts)
+  proof if ranking is some(groups) {
+    @ranks_without_by_any_order_of(named, parts, groups, (a, b) => a < b)
+  }
+
+  ranking
 }
 
 // Like `ranking_without`, but orders the parts by a key, and refuses the keys that `ranking_by`
@@ -36,19 +54,49 @@ pub fn Evidence.ranking_without_by<Part: Key + Copy + Owned, K: Ordered>(
   named: [Part],
   key: pure fn(Part) -> K,
 ) -> List<Group<Part>>? fails FailuresNotKept | AmbiguousOrder<Part> {
+  claim never panics
+  claim if @failures_not_kept() > 0 {
+    fails FailuresNotKept(refusal) and refusal.count == @failures_not_kept()
+  } else {
+    succeeds == @has_no_ties((a, b) => key(a) < key(b))
+  }
+
+  claim if succeeds { (result is none) == (@failures_left(named) == 0) }
+  claim if succeeds and result is some(groups) {
+    @is_ranking_without(named, groups, (a, b) => key(a) < key(b))
+  }
+
   @check_failures_kept()
-  @ranked_without(named, @parts_in_order_by(key))
+  parts = @parts_in_order_by(key)
+  ranking = @ranked_without(named, parts)
+  proof if ranking is some(groups) {
+    @ranks_without_by_any_order_of(named, parts, groups, (a, b) => key(a) < key(b))
+  }
+
+  ranking
 }
 
 // `parts` is all the parts, in the user's order.
 fn Evidence.ranked_without(self, named: [Part], parts: [Part]) -> List<Group<Part>>? {
   proved require @is_listed_by(parts), @failures.count == @total.failed
   claim never panics
+  claim (result is none) == (@failures_left(named) == 0)
+  claim if result is some(groups) {
+    @is_ranking_without(named, groups, (a, b) => is_earlier(parts, a, b))
+  }
 
   left = @failures.counts_without(named)
   if left.all == 0 { return none }
-  var groups = @grouped(parts).map(group => group.with_failures(left.of(group.parts[0]), left.all))
+  whole = @grouped(parts)
+  var groups = whole.map(group => group.with_failures(left.of(group.parts[0]), left.all))
+  spec unsorted = groups
+  prove every at, group in unsorted { @is_group_without(named, group) } by {
+    @recounting_keeps_group(named, whole[at], group)
+  }
+
+  proof groups_can_be_sorted(groups)
   groups.sort_with((a, b) => a.tally.outscores(b.tally))  // It's stable, which settles the ties.
+  proof @sorting_ranks_without(named, whole, unsorted, groups, (a, b) => is_earlier(parts, a, b))
   groups
 }
 

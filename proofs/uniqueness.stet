@@ -98,3 +98,59 @@ proof fn Evidence.same_group(
 
   if a.parts.has(part) and b.parts.has(part) { same_members_sorted(a.parts, b.parts, before) }
 }
+
+// True if no count of their kept failures tells them apart.
+pub spec fn Evidence.keeps_the_same_as(self, other: Evidence<Part>) -> Bool {
+  @failures_not_kept() == other.failures_not_kept()
+    and (every named: List<Part> { @failures_left(named) == other.failures_left(named) })
+    and every named: List<Part> {
+      every part: Part {
+        @failures_left_with(named, part) == other.failures_left_with(named, part)
+      }
+    }
+}
+
+pub proof fn Evidence.rankings_without_agree(
+  self,
+  other: Evidence<Part>,
+  named: List<Part>,
+  ours: [Group<Part>],
+  theirs: [Group<Part>],
+  before: fn(Part, Part) -> Bool,
+) {
+  require @agrees_with(other), @keeps_the_same_as(other)
+  require @is_ranking_without(named, ours, before), other.is_ranking_without(named, theirs, before)
+  require every a: Part {
+    every b: Part { not (before(a, b) and before(b, a)) }
+  }
+
+  claim ours == theirs
+
+  prove @is_ranking_without(named, theirs, before)
+  prove every group in ours { theirs.has(group) } by { @covering_has(named, theirs, group, before) }
+  prove every group in theirs { ours.has(group) } by { @covering_has(named, ours, group, before) }
+
+  same_members_sorted(ours, theirs, (a, b) => ranks_above(a, b, before))
+}
+
+// If some groups of what's left have another's first part, they have that very group.
+proof fn Evidence.covering_has(
+  self,
+  named: [Part],
+  groups: [Group<Part>],
+  group: Group<Part>,
+  before: fn(Part, Part) -> Bool,
+) {
+  require every each in groups {
+    @is_group_without(named, each) and each.parts.strictly_sorted(before)
+  }
+
+  require @is_group_without(named, group), group.parts.strictly_sorted(before)
+  require any each in groups { each.parts.has(group.parts[0]) }
+  claim groups.has(group)
+
+  if groups.first_where(each => each.parts.has(group.parts[0])) is some(found) {
+    same_members_sorted(found.parts, group.parts, before)
+    prove found == group
+  }
+}
