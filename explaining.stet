@@ -1,13 +1,16 @@
 // Explains failures one lead at a time. Groups are numbered here, in the order that settles ties.
 
-import ./failures { has_no_repeats }
-import ./tally { Count, Tally, max_runs }
+part proofs/explaining
+
+import ./failures { has_no_repeats, is_left }
+import ./tally { Count, Tally, max_runs, scores_are_ordered, worse_counts_outscore }
 
 // A run that involved these groups, and failed this many times.
 pub data Failure { groups: List<Size>, times: Count }
 
 // Groups that share the top score and the same failures left, with their counts at that point.
 pub data Step { groups: List<Size>, tally: Tally, all_failures: Count }
+  where groups.size > 0 and tally.failed <= all_failures
 
 pub data Explanation { steps: List<Step>, unexplained: Count }
 
@@ -28,15 +31,31 @@ pub fn explain(take tallies: List<Tally>, take failures: List<Failure>) -> Expla
   claim never panics
   claim result.steps.sum(step => step.tally.failed) + result.unexplained
     == failures.sum(failure => failure.times)
+  claim are_steps(result.steps, tallies, failures)
   claim every step in result.steps {
-    step.groups.size > 0
-      and step.tally.failed <= step.all_failures
-      and every group in step.groups { group < tallies.size }
+    every group in step.groups { group < tallies.size }
+  }
+
+  claim result.unexplained == count_left(failures, tops_of(result.steps))
+  claim every group: Size {
+    if group < tallies.size { count_left_with(failures, tops_of(result.steps), group) == 0 }
   }
 
   failures_of = failures_by_group(tallies.size, failures)
   var queue = Heap<Candidate>()
   for group, tally in tallies {
+    invariant is_heap(queue.items(), ranks_above)
+    invariant every candidate in queue.items() {
+      candidate.group < group and candidate.tally.failed > 0
+    }
+
+    invariant every done, counts in tallies[..group] {
+      if counts.failed > 0 {
+        any candidate in queue.items() { candidate.group == done and candidate.tally == counts }
+      }
+    }
+
+    proof candidates_can_be_queued(queue.items() + [Candidate { group, tally }])
     if tally.failed > 0 { queue.push(Candidate { group, tally }, ranks_above) }
   }
 
@@ -44,8 +63,10 @@ pub fn explain(take tallies: List<Tally>, take failures: List<Failure>) -> Expla
   // a tally that's out of date, and one that comes first with its current tally is the top group.
   var left = Left { count: failures.sum(failure => Int(failure.times)), tallies, failures }
   var steps = List<Step>()
-  while queue.pop(ranks_above) is some(Candidate { group, tally }) {
-    invariant left.tallies.size == (old tallies).size and left.failures.size == (old failures).size
+  loop {
+    invariant left.is_after(tops_of(steps), old tallies, old failures)
+    invariant are_steps(steps, old tallies, old failures)
+    invariant is_heap(queue.items(), ranks_above) and left.is_queued_in(queue.items())
     invariant every number, positions in failures_of {
       are_failures_of(positions, number, left.failures)
     }
@@ -57,19 +78,40 @@ pub fn explain(take tallies: List<Tally>, take failures: List<Failure>) -> Expla
     invariant steps.sum(step => step.tally.failed) + left.count
       == (old failures).sum(failure => failure.times)
     invariant every step in steps {
-      step.groups.size > 0
-        and step.tally.failed <= step.all_failures
-        and every number in step.groups { number < left.tallies.size }
+      every number in step.groups { number < left.tallies.size }
     }
 
-    current = left.tallies[group]
-    if current == tally {
-      steps.push(left.take_step(group, failures_of[group]))
+    spec queued = queue.items()
+    proof candidates_can_be_queued(queued)
+    first = queue.pop(ranks_above) else break
+    prove every candidate in queued { candidate == first or queue.items().has(candidate) }
+    current = left.tallies[first.group]
+    if current == first.tally {
+      spec earlier = left
+      proof left.first_is_top(queued, first)
+      step = left.take_step(first.group, failures_of[first.group])
+      proof earlier.step_is_right(
+        step,
+        first.group,
+        left,
+        tops_of(steps),
+        old tallies,
+        old failures,
+      )
+      proof one_more_step(steps, step, old tallies, old failures)
+      steps.push(step)
     } else if current.failed > 0 {
-      queue.push(Candidate { group, tally: current }, ranks_above)
+      updated = Candidate { ..first, tally: current }
+      proof candidates_can_be_queued(queue.items() + [updated])
+      spec others = queue.items()
+      queue.push(updated, ranks_above)
+      prove every candidate in others { queue.items().has(candidate) }
     }
+
+    proof left.stays_queued(queued, first, queue.items())
   }
 
+  proof left.has_counts_left(tops_of(steps), old tallies, old failures)
   Explanation { steps, unexplained: left.count }
 }
 
@@ -144,10 +186,7 @@ fn Left.take_step(edit self, top: Size, positions: [Size]) -> Step {
     @tallies[top].failed > 0,
     are_failures_of(positions, top, @failures)
   claim never panics
-  claim @follows(old self, at => (old @failures)[at].groups.has(top))
-  claim result.tally == (old @tallies)[top] and result.all_failures == old @count
-  claim @count == old @count - result.tally.failed
-  claim result.groups.has(top) and every group in result.groups { group < @tallies.size }
+  claim (old self).gives(result, top, self)
 
   (tally, all_failures) = (@tallies[top], @count)
 
@@ -165,7 +204,17 @@ fn Left.take_step(edit self, top: Size, positions: [Size]) -> Step {
 
   prove @tallies[top].failed == 0
   groups.retain(group => @tallies[group].failed == 0)
+  spec unsorted = groups
+  prove every group: Size {
+    groups.has(group)
+      == (group < @tallies.size and (old @tallies)[group] == tally and @tallies[group].failed == 0)
+  } by {
+    if group < @tallies.size { (old self).ties_share_failures(self, top, group, first) }
+  }
+
+  prove has_no_repeats(groups)
   groups.sort()
+  prove every group: Size { groups.has(group) == unsorted.has(group) }
   Step { groups, tally, all_failures }
 }
 

@@ -21,13 +21,6 @@ spec fn is_numbered<Part: Key>(numbers: [Size], parts: [Part], groups: [Group<Pa
     }
 }
 
-proof fn sums_agree<A: Exact, B: Exact>(a: [A], b: [B], f: fn(A) -> Int, g: fn(B) -> Int) {
-  require a.size == b.size, every at in 0..a.size { f(a[at]) == g(b[at]) }
-  claim a.sum(f) == b.sum(g)
-
-  if a.size > 0 { sums_agree(a[..a.size - 1], b[..b.size - 1], f, g) }
-}
-
 proof fn Evidence.numbering_keeps_counts(
   self,
   failures: [explaining.Failure],
@@ -45,7 +38,7 @@ proof fn Evidence.numbering_keeps_counts(
   claim failures.sum(failure => failure.times) == @total.failed
 
   runs = @failures.runs.entry_list()
-  sums_agree(failures, runs, failure => failure.times, run => run.value)
+  explaining.sums_agree(failures, runs, failure => failure.times, run => run.value)
   prove every number in 0..groups.size {
     failures.sum(failure => if failure.groups.has(number) { failure.times } else { 0 })
       == @failures.count_with(groups[number].parts[0])
@@ -68,7 +61,7 @@ proof fn numbering_keeps_count<Part: Key + Copy + Owned>(
   claim failures.sum(failure => if failure.groups.has(number) { failure.times } else { 0 })
     == runs.sum(run => if run.key.has(part) { run.value } else { 0 })
 
-  sums_agree(
+  explaining.sums_agree(
     failures,
     runs,
     failure => if failure.groups.has(number) { failure.times } else { 0 },

@@ -1,0 +1,288 @@
+// What correct steps are, and lemmas for the claims in explaining.stet.
+
+part of explaining
+
+// How many failures involved none of the named groups.
+pub spec fn count_left(failures: [Failure], named: [Size]) -> Int {
+  failures.sum(failure => if is_left(failure.groups, named) { failure.times } else { 0 })
+}
+
+// How many of those involved this group.
+pub spec fn count_left_with(failures: [Failure], named: [Size], group: Size) -> Int {
+  failures.sum(failure => if is_left(failure.groups, named) and failure.groups.has(group) {
+    failure.times
+  } else {
+    0
+  })
+}
+
+pub spec fn tops_of(steps: [Step]) -> [Size] { steps.map(step => step.groups[0]) }
+
+// True if each is the step that follows the ones before it.
+pub spec fn are_steps(steps: [Step], tallies: [Tally], failures: [Failure]) -> Bool {
+  every at, step in steps {
+    is_step(step, tops_of(steps)[..at], tops_of(steps)[..at + 1], tallies, failures)
+  }
+}
+
+// True if this is the step to take after the `named` groups. `later` has its top group too.
+pub spec fn is_step(
+  step: Step,
+  named: [Size],
+  later: [Size],
+  tallies: [Tally],
+  failures: [Failure],
+) -> Bool {
+  opaque
+  step.tally.failed > 0
+    and step.all_failures == count_left(failures, named)
+    and step.groups.strictly_sorted((a, b) => a < b)
+    and (every group in step.groups { group < tallies.size })
+    and (every group: Size {
+      step.groups.has(group)
+        == (is_tally_left(step.tally, group, named, tallies, failures)
+          and count_left_with(failures, later, group) == 0)
+    })
+    and every group: Size {
+      every tally: Tally {
+        if is_tally_left(tally, group, named, tallies, failures) {
+          not tally.outscores(step.tally)
+            and (group >= step.groups[0] or step.tally.outscores(tally))
+        }
+      }
+    }
+}
+
+pub spec fn is_tally_left(
+  tally: Tally,
+  group: Size,
+  named: [Size],
+  tallies: [Tally],
+  failures: [Failure],
+) -> Bool {
+  group < tallies.size
+    and tally.failed == count_left_with(failures, named, group)
+    and tally.passed == tallies[group].passed
+}
+
+// True if this is what's left of those runs after the named groups.
+spec fn Left.is_after(self, named: [Size], tallies: [Tally], failures: [Failure]) -> Bool {
+  @tallies.size == tallies.size
+    and @failures.size == failures.size
+    and (every group, tally in @tallies { tally.passed == tallies[group].passed })
+    and every at, failure in @failures {
+      failure.groups == failures[at].groups
+        and failure.times
+          == if is_left(failures[at].groups, named) { failures[at].times } else { 0 }
+    }
+}
+
+// True if no group ranks above this one.
+spec fn Left.is_top(self, top: Size) -> Bool {
+  top < @tallies.size and every group, tally in @tallies {
+    not tally.outscores(@tallies[top]) and (group >= top or @tallies[top].outscores(tally))
+  }
+}
+
+// True if each group with a failure left has a candidate, with at least its failures.
+spec fn Left.is_queued_in(self, queue: [Candidate]) -> Bool {
+  every group, tally in @tallies {
+    if tally.failed > 0 {
+      any candidate in queue {
+        candidate.group == group
+          and candidate.tally.failed >= tally.failed
+          and candidate.tally.passed == tally.passed
+      }
+    }
+  }
+}
+
+pub proof fn sums_agree<A: Exact, B: Exact>(a: [A], b: [B], f: fn(A) -> Int, g: fn(B) -> Int) {
+  require a.size == b.size, every at in 0..a.size { f(a[at]) == g(b[at]) }
+  claim a.sum(f) == b.sum(g)
+
+  if a.size > 0 { sums_agree(a[..a.size - 1], b[..b.size - 1], f, g) }
+}
+
+proof fn Left.has_counts_left(self, named: [Size], tallies: [Tally], failures: [Failure]) {
+  require @is_after(named, tallies, failures)
+  claim @count == count_left(failures, named)
+  claim every group: Size {
+    if group < tallies.size {
+      @tallies[group].failed == count_left_with(failures, named, group)
+    }
+  } by {
+    @has_count_left(named, tallies, failures, group)
+  }
+
+  sums_agree(
+    @failures,
+    failures,
+    failure => failure.times,
+    failure => if is_left(failure.groups, named) { failure.times } else { 0 },
+  )
+}
+
+proof fn Left.has_count_left(
+  self,
+  named: [Size],
+  tallies: [Tally],
+  failures: [Failure],
+  group: Size,
+) {
+  require @is_after(named, tallies, failures)
+  claim if group < tallies.size {
+    @tallies[group].failed == count_left_with(failures, named, group)
+  }
+
+  sums_agree(
+    @failures,
+    failures,
+    failure => if failure.groups.has(group) { failure.times } else { 0 },
+    failure => if is_left(failure.groups, named) and failure.groups.has(group) {
+      failure.times
+    } else {
+      0
+    },
+  )
+}
+
+proof fn candidates_can_be_queued(queue: [Candidate]) {
+  claim is_strict_weak_order(queue, ranks_above)
+
+  prove every a in queue {
+    every b in queue {
+      every c in queue {
+        not ranks_above(a, c) or ranks_above(a, b) or ranks_above(b, c)
+      }
+    }
+  } by {
+    scores_are_ordered(a.tally, b.tally, c.tally)
+    scores_are_ordered(b.tally, c.tally, a.tally)
+    scores_are_ordered(c.tally, a.tally, b.tally)
+    scores_are_ordered(b.tally, a.tally, c.tally)
+    scores_are_ordered(c.tally, b.tally, a.tally)
+    scores_are_ordered(a.tally, c.tally, b.tally)
+  }
+}
+
+// The first candidate is the top group if its tally is current, since the others' can only be
+// lower.
+proof fn Left.first_is_top(self, queue: [Candidate], first: Candidate) {
+  require @is_queued_in(queue), every other in queue { not ranks_above(other, first) }
+  require first.group < @tallies.size, @tallies[first.group] == first.tally, first.tally.failed > 0
+  claim @is_top(first.group)
+
+  prove every group, tally in @tallies {
+    not tally.outscores(first.tally) and (group >= first.group or first.tally.outscores(tally))
+  } by {
+    if queue.first_where(
+      other => other.group == group
+        and other.tally.failed >= tally.failed
+        and other.tally.passed == tally.passed
+    ) is some(other) {
+      worse_counts_outscore(other.tally, tally)
+      scores_are_ordered(other.tally, tally, first.tally)
+      scores_are_ordered(tally, other.tally, first.tally)
+      scores_are_ordered(first.tally, tally, other.tally)
+    }
+  }
+}
+
+// True if `take_step` gave this step, and left `later`.
+spec fn Left.gives(self, step: Step, top: Size, later: Left) -> Bool {
+  top < @tallies.size
+    and step.tally == @tallies[top]
+    and step.all_failures == @count
+    and step.groups.has(top)
+    and step.groups.strictly_sorted((a, b) => a < b)
+    and later.follows(self, at => @failures[at].groups.has(top))
+    and later.count == @count - step.tally.failed
+    and every group: Size {
+      step.groups.has(group)
+        == (group < @tallies.size
+          and @tallies[group] == step.tally
+          and later.tallies[group].failed == 0)
+    }
+}
+
+proof fn Left.step_is_right(
+  self,
+  step: Step,
+  top: Size,
+  later: Left,
+  named: [Size],
+  tallies: [Tally],
+  failures: [Failure],
+) {
+  require @is_after(named, tallies, failures),
+    @is_top(top),
+    @gives(step, top, later),
+    step.tally.failed > 0
+  claim step.groups[0] == top and later.is_after(named + [top], tallies, failures)
+  claim is_step(step, named, named + [top], tallies, failures)
+
+  prove step.groups.has(step.groups[0]) and step.groups[0] == top
+  prove every failure in failures {
+    is_left(failure.groups, named + [top])
+      == (is_left(failure.groups, named) and not failure.groups.has(top))
+  }
+
+  prove later.is_after(named + [top], tallies, failures)
+
+  @has_counts_left(named, tallies, failures)
+  later.has_counts_left(named + [top], tallies, failures)
+  prove every group: Size {
+    every tally: Tally {
+      is_tally_left(tally, group, named, tallies, failures)
+        == (group < @tallies.size and @tallies[group] == tally)
+    }
+  }
+}
+
+proof fn one_more_step(steps: [Step], step: Step, tallies: [Tally], failures: [Failure]) {
+  require are_steps(steps, tallies, failures)
+  require is_step(step, tops_of(steps), tops_of(steps) + [step.groups[0]], tallies, failures)
+  claim tops_of(steps + [step]) == tops_of(steps) + [step.groups[0]]
+  claim are_steps(steps + [step], tallies, failures)
+
+  prove tops_of(steps + [step]) == tops_of(steps) + [step.groups[0]]
+  prove every at in 0..=steps.size { tops_of(steps + [step])[..at] == tops_of(steps)[..at] }
+}
+
+// A group that loses all its failures with the top one's was in every one of them, if it had as
+// many.
+proof fn Left.ties_share_failures(self, later: Left, top: Size, group: Size, at: Size) {
+  require top < @tallies.size, group < @tallies.size, at < @failures.size
+  require later.follows(self, each => @failures[each].groups.has(top))
+  require @failures[at].times > 0, @failures[at].groups.has(top)
+  claim if @tallies[group].failed == @tallies[top].failed and later.tallies[group].failed == 0 {
+    @failures[at].groups.has(group)
+  }
+
+  if later.tallies[group].failed == 0 and not @failures[at].groups.has(group) {
+    prove every failure in later.failures { failure.times == 0 or not failure.groups.has(group) }
+    prove every each, failure in @failures {
+      failure.times == 0 or not failure.groups.has(group) or failure.groups.has(top)
+    } by {
+      prove later.failures[each].times == 0 or not later.failures[each].groups.has(group)
+    }
+
+    sum_le(
+      @failures.without(at),
+      failure => if failure.groups.has(group) { failure.times } else { 0 },
+      failure => if failure.groups.has(top) { failure.times } else { 0 },
+    )
+    sum_without(@failures, at, failure => if failure.groups.has(group) { failure.times } else { 0 })
+    sum_without(@failures, at, failure => if failure.groups.has(top) { failure.times } else { 0 })
+  }
+}
+
+// Taking a candidate off the queue only matters to its own group.
+proof fn Left.stays_queued(self, queued: [Candidate], first: Candidate, queue: [Candidate]) {
+  require @is_queued_in(queued), first.group < @tallies.size
+  require every candidate in queued { candidate == first or queue.has(candidate) }
+  require @tallies[first.group].failed == 0
+    or queue.has(Candidate { ..first, tally: @tallies[first.group] })
+  claim @is_queued_in(queue)
+}
