@@ -4,7 +4,7 @@ part of ochiai
 
 // The top group of what was left, and then each group that tied with it and was in the very same
 // failures left. They have the counts of that step, so they all have the same tally.
-pub data Lead<Part> { groups: List<Group<Part>> } where groups.size > 0
+pub data Lead<Part> { groups: List<Group<Part>> } where groups.size > 0 and groups[0].parts.size > 0
 
 // Returns how many failures involved this lead and no earlier one.
 pub fn Lead.explains(self) -> Count { @groups[0].tally.failed }
@@ -23,8 +23,22 @@ pub data Leads<Part> { leads: List<Lead<Part>>, unexplained: Count }
 // It fails if some failed run wasn't kept.
 pub fn Evidence.leads<Part: Key + Copy + Owned + Ordered>(self) -> Leads<Part>
     fails FailuresNotKept {
+  claim never panics
+  claim if @failures_not_kept() > 0 {
+    fails FailuresNotKept(refusal) and refusal.count == @failures_not_kept()
+  } else {
+    succeeds
+  }
+
+  claim if succeeds {
+    @are_leads(result, (a, b) => a < b) and result.counts_each_of(@total.failed)
+  }
+
   @check_failures_kept()
-  @leads_among(@parts_in_order())
+  parts = @parts_in_order()
+  answer = @leads_among(parts)
+  proof @leads_by_any_order_of(parts, answer, (a, b) => a < b)
+  answer
 }
 
 // Like `leads`, but orders the parts by a key, and refuses the keys that `ranking_by` does.
@@ -32,15 +46,30 @@ pub fn Evidence.leads_by<Part: Key + Copy + Owned, K: Ordered>(
   self,
   key: pure fn(Part) -> K,
 ) -> Leads<Part> fails FailuresNotKept | AmbiguousOrder<Part> {
+  claim never panics
+  claim if @failures_not_kept() > 0 {
+    fails FailuresNotKept(refusal) and refusal.count == @failures_not_kept()
+  } else {
+    succeeds == @has_no_ties((a, b) => key(a) < key(b))
+  }
+
+  claim if succeeds {
+    @are_leads(result, (a, b) => key(a) < key(b)) and result.counts_each_of(@total.failed)
+  }
+
   @check_failures_kept()
-  @leads_among(@parts_in_order_by(key))
+  parts = @parts_in_order_by(key)
+  answer = @leads_among(parts)
+  proof @leads_by_any_order_of(parts, answer, (a, b) => key(a) < key(b))
+  answer
 }
 
 // `parts` is all the parts, in the user's order.
 fn Evidence.leads_among(self, parts: [Part]) -> Leads<Part> {
   proved require @is_listed_by(parts), @failures.count == @total.failed
   claim never panics
-  claim result.leads.sum(lead => lead.explains()) + result.unexplained == @total.failed
+  claim @are_leads(result, (a, b) => is_earlier(parts, a, b))
+    and result.counts_each_of(@total.failed)
 
   groups = @grouped(parts)
   tallies = groups.map(group => group.tally)
@@ -48,6 +77,8 @@ fn Evidence.leads_among(self, parts: [Part]) -> Leads<Part> {
   failures = numbered(@failures, groups)
   proof @numbering_keeps_counts(failures, groups, tallies)
 
+  spec all_tallies = tallies
+  spec all_failures = failures
   explanation = explaining.explain(tallies, failures)
   leads = explanation.steps.map(step => Lead {
     groups: step.groups.map(number => Group {
@@ -57,7 +88,9 @@ fn Evidence.leads_among(self, parts: [Part]) -> Leads<Part> {
     }),
   })
 
-  Leads { leads, unexplained: explanation.unexplained }
+  answer = Leads { leads, unexplained: explanation.unexplained }
+  proof @steps_give_leads(answer, explanation.steps, groups, all_tallies, all_failures, parts)
+  answer
 }
 
 // Returns the kept failures, with the positions of their groups in place of their parts.
