@@ -387,6 +387,80 @@ fn leave_the_same_by(
   ours == theirs
 }
 
+// Evidence of the same runs gives the same leads, by `<` or by any key that gives an Int.
+pub fn order_is_ignored_by_leads(
+  a: Evidence<Int>,
+  b: Evidence<Int>,
+  runs: [Run],
+  shuffled: [Run],
+  places: Map<Int, Int>,
+) -> Bool {
+  proved require keep_the_same_runs(a, b, runs, shuffled)
+  claim result
+
+  proof same_runs_agree(a, b, runs, shuffled)
+  lead_the_same(a, b) and lead_the_same_by(part => places.get(part) else 0, a, b)
+}
+
+fn lead_the_same(a: Evidence<Int>, b: Evidence<Int>) -> Bool {
+  proved require a.agrees_with(b), a.keeps_the_same_as(b), a.failures_not_kept() == 0
+  claim result
+
+  ours = a.leads() catch _ { return false }
+  theirs = b.leads() catch _ { return false }
+  proof a.leads_agree(b, ours, theirs, (x, y) => x < y)
+  ours == theirs
+}
+
+fn lead_the_same_by(key: pure fn(Int) -> Int, a: Evidence<Int>, b: Evidence<Int>) -> Bool {
+  proved require a.agrees_with(b), a.keeps_the_same_as(b), a.failures_not_kept() == 0
+  claim result
+
+  proof a.ties_agree(b, (x, y) => key(x) < key(y))
+  ours = a.leads_by(key) catch _ {
+    _ = b.leads_by(key) catch _ { return true }
+    return false
+  }
+
+  theirs = b.leads_by(key) catch _ { return false }
+  proof a.leads_agree(b, ours, theirs, (x, y) => key(x) < key(y))
+  ours == theirs
+}
+
+// A failure is counted by the first lead that it involved, and is only unexplained if it had no
+// parts.
+pub fn each_failure_is_counted_once(evidence: Evidence<Int>, runs: [Run]) -> Leads<Int>
+    fails FailuresNotKept {
+  proved require describes(evidence, runs), keeps(evidence, runs)
+  claim succeeds and result.counts_each_of(runs.count(run => run.outcome == :failed))
+  claim succeeds
+    and result.unexplained == runs.count(run => run.outcome == :failed and run.parts.is_empty())
+  claim succeeds and every at, lead in result.leads {
+    lead.explains() > 0
+      and lead.explains() == runs.count(
+        run => run.is_failure_left(ochiai.first_parts(result.leads)[..at])
+          and run.parts.has(lead.groups[0].parts[0])
+      )
+  }
+
+  answer = evidence.leads()
+  spec named = ochiai.first_parts(answer.leads)
+  prove every at, lead in answer.leads {
+    lead.explains() == evidence.failures_left_with(named[..at], lead.groups[0].parts[0])
+  }
+
+  prove every run in runs {
+    run.is_failure_left(named) == (run.outcome == :failed and run.parts.is_empty())
+  } by {
+    if run.parts.first() is some(part) {
+      prove evidence.failures_left_with(named, part) == 0
+      prove runs.count(each => each.is_failure_left(named) and each.parts.has(part)) == 0
+    }
+  }
+
+  answer
+}
+
 // Generic code is proved only for the types and keys that something calls it with.
 pub fn rank_names(evidence: Evidence<Text>) -> List<Group<Text>>? { evidence.ranking() }
 

@@ -154,3 +154,147 @@ proof fn Evidence.covering_has(
     prove found == group
   }
 }
+
+pub proof fn Evidence.leads_agree(
+  self,
+  other: Evidence<Part>,
+  ours: Leads<Part>,
+  theirs: Leads<Part>,
+  before: fn(Part, Part) -> Bool,
+) {
+  require @agrees_with(other), @keeps_the_same_as(other), @has_no_ties(before)
+  require @are_leads(ours, before), other.are_leads(theirs, before)
+  require every a: Part {
+    every b: Part { not (before(a, b) and before(b, a)) }
+  }
+
+  claim ours == theirs
+
+  (our_parts, their_parts) = (first_parts(ours.leads), first_parts(theirs.leads))
+  prove every at, lead in theirs.leads {
+    @is_lead(lead, their_parts[..at], their_parts[..at + 1], before)
+  } by {
+    @lead_is_shared(other, lead, their_parts[..at], their_parts[..at + 1], before)
+  }
+
+  prove @are_leads(theirs, before)
+  size = min(ours.leads.size, theirs.leads.size)
+  @first_leads_agree(ours, theirs, size, before)
+  @no_lead_is_extra(ours, theirs, before)
+  @no_lead_is_extra(theirs, ours, before)
+  prove ours.leads == theirs.leads
+}
+
+proof fn Evidence.lead_is_shared(
+  self,
+  other: Evidence<Part>,
+  lead: Lead<Part>,
+  named: List<Part>,
+  later: List<Part>,
+  before: fn(Part, Part) -> Bool,
+) {
+  require @agrees_with(other), @keeps_the_same_as(other), other.is_lead(lead, named, later, before)
+  claim @is_lead(lead, named, later, before)
+
+  prove every part: Part {
+    every counts: Tally {
+      @is_tally_without(named, part, counts) == other.is_tally_without(named, part, counts)
+    }
+  }
+}
+
+// Leads end just when no part has a failure left, so one list can't go on after the other.
+proof fn Evidence.no_lead_is_extra(
+  self,
+  ours: Leads<Part>,
+  theirs: Leads<Part>,
+  before: fn(Part, Part) -> Bool,
+) {
+  require @are_leads(ours, before), @are_leads(theirs, before)
+  claim if ours.leads.size < theirs.leads.size { ours.leads != theirs.leads[..ours.leads.size] }
+
+  size = ours.leads.size
+  if size < theirs.leads.size and ours.leads == theirs.leads[..size] {
+    named = first_parts(theirs.leads)
+    prove first_parts(ours.leads) == named[..size]
+    prove @is_lead(theirs.leads[size], named[..size], named[..size + 1], before)
+    prove @failures_left_with(named[..size], theirs.leads[size].groups[0].parts[0]) > 0
+  }
+}
+
+proof fn Evidence.first_leads_agree(
+  self,
+  ours: Leads<Part>,
+  theirs: Leads<Part>,
+  size: Int,
+  before: fn(Part, Part) -> Bool,
+) {
+  require @are_leads(ours, before), @are_leads(theirs, before), @has_no_ties(before)
+  require 0 <= size <= min(ours.leads.size, theirs.leads.size)
+  require every a: Part {
+    every b: Part { not (before(a, b) and before(b, a)) }
+  }
+
+  claim ours.leads[..size] == theirs.leads[..size]
+  decreases size
+
+  if size > 0 {
+    at = size - 1
+    @first_leads_agree(ours, theirs, at, before)
+    (our_parts, their_parts) = (first_parts(ours.leads), first_parts(theirs.leads))
+    prove our_parts[..at] == their_parts[..at]
+    prove @is_lead(ours.leads[at], our_parts[..at], our_parts[..at + 1], before)
+    prove @is_lead(theirs.leads[at], their_parts[..at], their_parts[..at + 1], before)
+    @same_top(ours.leads[at].groups[0], theirs.leads[at].groups[0], our_parts[..at], before)
+    prove our_parts[..at + 1] == their_parts[..at + 1]
+    @same_lead(ours.leads[at], theirs.leads[at], our_parts[..at], our_parts[..at + 1], before)
+  }
+}
+
+// Neither of two top groups comes before the other, so they start with the same part.
+proof fn Evidence.same_top(
+  self,
+  a: Group<Part>,
+  b: Group<Part>,
+  named: [Part],
+  before: fn(Part, Part) -> Bool,
+) {
+  require @has_no_ties(before), @is_group_without(named, a), @is_group_without(named, b)
+  require @is_top(a, named, before), @is_top(b, named, before)
+  claim a.parts[0] == b.parts[0] and a.tally == b.tally
+
+  prove @is_tally_without(named, a.parts[0], a.tally)
+    and @is_tally_without(named, b.parts[0], b.tally)
+  prove @histories.has(a.parts[0]) and @histories.has(b.parts[0])
+
+  tally.scores_are_ordered(a.tally, b.tally, a.tally)
+}
+
+proof fn Evidence.same_lead(
+  self,
+  a: Lead<Part>,
+  b: Lead<Part>,
+  named: [Part],
+  later: [Part],
+  before: fn(Part, Part) -> Bool,
+) {
+  require @is_lead(a, named, later, before), @is_lead(b, named, later, before)
+  require a.groups[0].tally == b.groups[0].tally
+  require every x: Part {
+    every y: Part { not (before(x, y) and before(y, x)) }
+  }
+
+  claim a == b
+
+  prove every group in a.groups { b.groups.has(group) } by {
+    prove group.parts.has(group.parts[0])
+    @covering_has(named, b.groups, group, before)
+  }
+
+  prove every group in b.groups { a.groups.has(group) } by {
+    prove group.parts.has(group.parts[0])
+    @covering_has(named, a.groups, group, before)
+  }
+
+  same_members_sorted(a.groups, b.groups, (x, y) => starts_before(x, y, before))
+}
