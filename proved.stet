@@ -3,9 +3,7 @@
 import bytes { Bytes }
 import json { Json }
 import ./failures { is_left }
-import ./ochiai {
-  Evidence, FailuresNotKept, Group, Leads, Outcome, SavedCounts, SavedEvidence, TooManyRuns,
-}
+import ./ochiai { Evidence, FailuresNotKept, Group, Leads, Outcome, SavedEvidence, TooManyRuns }
 import ./tally
 
 pub data Run { parts: List<Int>, outcome: Outcome }
@@ -76,7 +74,9 @@ fn via_json<Part: Key + Copy + Owned + Json>(evidence: Evidence<Part>) -> Eviden
     and loaded.keeps_the_same_as(evidence)
 
   saved = json.encode(evidence.stand_in())
-  Evidence.from_stand_in(try json.try_decode<SavedEvidence<Part>>(saved))
+  loaded = try Evidence.from_stand_in(try json.try_decode<SavedEvidence<Part>>(saved))
+  proof loaded.saved_alike_agree(evidence, evidence.stand_in())
+  loaded
 }
 
 fn via_bytes<Part: Key + Copy + Owned + Bytes<bytes.Anywhere>>(
@@ -87,16 +87,10 @@ fn via_bytes<Part: Key + Copy + Owned + Bytes<bytes.Anywhere>>(
     and loaded.keeps_failures == evidence.keeps_failures
     and loaded.keeps_the_same_as(evidence)
 
-  saved = evidence.stand_in()
-  if saved.kept_failures is not none {
-    return Evidence.from_stand_in(try bytes.try_decode<SavedEvidence<Part>>(bytes.encode(saved)))
-  }
-
-  // The real reader takes these bytes as a SavedEvidence directly, which the format's laws don't
-  // cover.
-  sent = bytes.encode(SavedCounts { total: saved.total, groups: saved.groups })
-  counts = try bytes.try_decode<SavedCounts<Part>>(sent)
-  Evidence.from_stand_in(SavedEvidence { total: counts.total, groups: counts.groups })
+  saved = bytes.encode(evidence.stand_in())
+  loaded = try Evidence.from_stand_in(try bytes.try_decode<SavedEvidence<Part>>(saved))
+  proof loaded.saved_alike_agree(evidence, evidence.stand_in())
+  loaded
 }
 
 // So a batch that crosses processes still describes its runs, and the other laws here cover it.

@@ -4,20 +4,22 @@
 part of ochiai
 
 import bytes { Bytes }
-import format
 import json { Json }
 
-pub data SavedEvidence<Part> {
-  total: SavedTally,
-  groups: List<SavedGroup<Part>>,
-  kept_failures: SavedFailures<Part>? = none,  // Only for evidence that keeps its failures.
-}
-
+// Evidence that keeps its failures has more entries after its groups: a divider, which has no parts
+// and no runs, then the failures that weren't kept, with no parts, and then each kept failure.
+//
+// They can't have a field of their own. Bytes name even a field that's none, which would change
+// the other kind's saved form, and `stet add` can't prove a hand-written line that leaves it out.
+pub data SavedEvidence<Part> { total: SavedTally, groups: List<SavedGroup<Part>> }
 pub data SavedGroup<Part> { parts: List<Part>, tally: SavedTally }
 
-// `not_kept` follows from the total, but without it a lost run would pass for one that wasn't kept.
-pub data SavedFailures<Part> { runs: List<SavedFailure<Part>>, not_kept: Count }
-pub data SavedFailure<Part> { parts: List<Part>, times: Count }
+fn SavedGroup.of_failures(take parts: List<Part>, failed: Count) -> SavedGroup<Part> {
+  SavedGroup { parts, tally: SavedTally { failed, passed: 0 } }
+}
+
+// No valid group is like this, so an older build refuses the batch, and doesn't misread it.
+fn SavedGroup.is_divider(self) -> Bool { @parts.is_empty() and @tally.counts().runs() == 0 }
 
 // A Tally without its defaults. With them, a count that was missing or misspelt would be read as 0,
 // which could clear the part that's at fault.
@@ -42,23 +44,28 @@ pub Evidence<Part: Key + Copy + Owned> is StandIn {
 
     parts = @histories.keys()
     groups = @grouped(parts)
-    saved = SavedEvidence {
-      total: SavedTally(@total),
-      groups: groups.map(group => SavedGroup {
-        parts: group.parts,
-        tally: SavedTally(group.tally),
-      }),
-      kept_failures: if @keeps_failures { @saved_failures() } else { none },
-    }
-
+    var entries =
+      groups.map(group => SavedGroup { parts: group.parts, tally: SavedTally(group.tally) })
+    spec listed = entries
     proof @grouping_is_disjoint(groups, parts)
-    prove saved.groups.size == groups.size and every at, group in saved.groups {
+    prove every at, group in listed {
       group.parts == groups[at].parts and group.tally.says(groups[at].tally)
     }
 
-    prove saved.has_valid_groups()
-    prove @has_groups_saved_as(saved)
-    proof if saved.kept_failures is some(kept) { @saved_failures_are_valid(saved, kept) }
+    prove are_valid_groups(listed, SavedTally(@total))
+    prove @has_groups(listed)
+
+    if @keeps_failures {
+      kept = @saved_failures()
+      proof @saved_failures_are_valid(listed, kept)
+      entries.push(SavedGroup.of_failures([], 0))
+      spec after = kept
+      entries.append(kept)
+      prove entries[listed.size + 1..] == after
+    }
+
+    saved = SavedEvidence { total: SavedTally(@total), groups: entries }
+    prove saved.group_count() == listed.size and saved.own_groups() == listed
     saved
   }
 
@@ -68,18 +75,21 @@ pub Evidence<Part: Key + Copy + Owned> is StandIn {
     claim if result is some(evidence) { evidence.is_saved_as(saved) }
 
     total = saved.total.counts()
+    divider = saved.groups.find_where(entry => entry.is_divider())
+    groups = saved.groups[..divider else saved.groups.size]
+    prove groups == saved.own_groups()
     var histories = Map<Part, History>(), label = unseen + 1
-    for index, group in saved.groups {
+    for index, group in groups {
       invariant label == index + 1
-      invariant is_loaded(histories, saved.groups, index, [])
+      invariant is_loaded(histories, groups, index, [])
 
       // Every group so far has passed the checks below.
-      invariant every done in saved.groups[..index] { done.is_valid(saved.total) }
+      invariant every done in groups[..index] { done.is_valid(saved.total) }
 
       counts = group.tally.counts()
       if counts.runs() == 0 or not counts.is_within(total) { return none }
       for at, part in group.parts {
-        invariant is_loaded(histories, saved.groups, index, group.parts[..at])
+        invariant is_loaded(histories, groups, index, group.parts[..at])
         invariant has_no_repeats(group.parts[..at])
 
         if histories.has(part) { return none }
@@ -89,69 +99,79 @@ pub Evidence<Part: Key + Copy + Owned> is StandIn {
       label += 1
     }
 
-    failures = match saved.kept_failures {
-      some(kept) => try kept.load(saved.total, saved.groups, histories)
+    failures = match divider {
+      some(at) => try load_failures(saved.groups[at + 1..], saved.total, groups, histories)
       none => Failures<Part>.new()
     }
 
-    keeps_failures = saved.kept_failures is not none
+    keeps_failures = divider is not none
     Evidence { total, keeps_failures, histories, next_label: label, failures }
   }
 }
 
-fn Evidence.saved_failures(self) -> SavedFailures<Part> {
-  claim are_saved_as(@failures, result.runs) and result.not_kept == @total.failed - @failures.count
-  claim every run in result.runs { is_whole_groups(run.parts, @histories) }
+// The failures that weren't kept follow from the total, but unless they're listed too, a run that
+// was lost from the batch would pass for one of them.
+fn Evidence.saved_failures(self) -> List<SavedGroup<Part>> {
+  claim @has_failures(result)
 
-  SavedFailures {
-    runs: @failures.runs.map((parts, times) => SavedFailure { parts, times }),
-    not_kept: @failures_not_kept(),
-  }
+  kept = @failures.runs.map((parts, times) => SavedGroup.of_failures(parts, times))
+  spec runs = kept
+  prove are_saved_as(@failures, runs)
+  var entries: List<SavedGroup<Part>> = [SavedGroup.of_failures([], @failures_not_kept())]
+  entries.append(kept)
+  prove entries[1..] == runs
+  entries
 }
 
-// Returns none unless these failures agree with the rest of the batch, which has been loaded.
-fn SavedFailures.load<Part: Key + Copy + Owned>(
-  self,
+// Returns none unless the entries after the divider agree with the groups, which have been loaded.
+fn load_failures<Part: Key + Copy + Owned>(
+  entries: [SavedGroup<Part>],
   total: SavedTally,
   groups: [SavedGroup<Part>],
   histories: Map<Part, History>,
 ) -> Failures<Part>? {
   proved require is_loaded(histories, groups, groups.size, [])
   claim never panics
-  claim (result is not none) == @is_valid(total, groups)
+  claim (result is not none) == are_valid_failures(entries, total, groups)
   claim if result is some(kept) {
-    are_saved_as(kept, @runs)
+    are_saved_as(kept, entries[1..])
       and kept.count <= total.failed
       and are_counted_in(kept, total.counts(), histories)
       and have_whole_groups(kept, histories)
   }
 
+  first = try entries.first()
+  if not first.parts.is_empty() or entries.any(entry => entry.tally.passed > 0) { return none }
+  not_kept = first.tally.failed
+  runs = entries[1..]
+
   var failures = Failures<Part>.new()
-  for at, run in @runs {
-    invariant failures.count <= total.failed and are_saved_as(failures, @runs[..at])
-    invariant every done in @runs[..at] { is_made_of(done.parts, groups) }
+  for at, run in runs {
+    invariant failures.count <= total.failed and are_saved_as(failures, runs[..at])
+    invariant every done in runs[..at] { is_made_of(done.parts, groups) }
     invariant have_whole_groups(failures, histories)
 
-    prove @runs[..at].sum(done => done.times) + run.times <= @runs.sum(each => each.times)
-    if run.times > total.failed - failures.count { return none }
+    prove runs[..at].sum(done => done.tally.failed) + run.tally.failed
+      <= runs.sum(each => each.tally.failed)
+    if run.tally.failed > total.failed - failures.count { return none }
     if not has_whole_groups(run.parts, groups, histories) { return none }
     spec earlier = failures
-    failures.add(run.parts, run.times, histories)
+    failures.add(run.parts, run.tally.failed, histories)
     proof adding_keeps_groups_whole(failures, earlier, run.parts, histories)
   }
 
-  if @not_kept != total.failed - failures.count { return none }
+  if not_kept != total.failed - failures.count { return none }
 
   // A part may have been in any number of the failures that weren't kept.
   kept = failures.counts_without([])
   prove every part: Part {
-    kept.of(part) == failures.count_with(part) and kept.of(part) == times_with(@runs, part)
+    kept.of(part) == failures.count_with(part) and kept.of(part) == times_with(runs, part)
   }
 
   for part, history in histories {
     prove groups[history.label - 1].parts.has(part)
       and groups[history.label - 1].tally.failed == history.tally.failed
-    if not (0 <= history.tally.failed - kept.of(part) <= @not_kept) { return none }
+    if not (0 <= history.tally.failed - kept.of(part) <= not_kept) { return none }
   }
 
   failures
@@ -177,49 +197,11 @@ fn has_whole_groups<Part: Key + Copy + Owned>(
     history = histories.get(part) else return false
     group = groups[history.label - 1].parts
 
-    // Only its first part checks the whole group, so that a large one isn't read once for each
-    // part.
+    // Only its first part checks the whole group, so a large one isn't read again for each part.
     if not involved.has(group[0]) { return false }
     if part == group[0] and not group.all(other => involved.has(other)) { return false }
   }
 
   proof whole_by_first_parts(parts, groups, histories)
   true
-}
-
-// What evidence that keeps no failures is written as in bytes. JSON leaves out a field that's none,
-// but bytes would name it, and a build from before that field would then refuse the whole batch.
-pub data SavedCounts<Part> { total: SavedTally, groups: List<SavedGroup<Part>> }
-
-pub SavedCounts<Part: Bytes<For>> is Bytes
-
-pub Evidence<Part: Key + Copy + Owned + Bytes<For>> is Bytes {
-  fn put_to(self, edit out: bytes.Out, depth: format.Levels) {
-    saved = @stand_in()
-    if saved.kept_failures is none {
-      counts = SavedCounts { total: saved.total, groups: saved.groups }
-      put_bytes<SavedCounts<Part>, For>(counts, edit out, depth)
-    } else {
-      put_bytes<SavedEvidence<Part>, For>(saved, edit out, depth)
-    }
-  }
-
-  fn get_from<I: format.Reader of bytes.In>(
-    edit input: I,
-    depth: format.Levels,
-  ) -> Evidence<Part>? {
-    Evidence.from_stand_in(try get_bytes<SavedEvidence<Part>, For, I>(edit input, depth))
-  }
-}
-
-// These two say which format is meant, for types that have several.
-fn put_bytes<T: Bytes<For>, For: bytes.Use>(value: T, edit out: bytes.Out, depth: format.Levels) {
-  value.put_to(edit out, depth)
-}
-
-fn get_bytes<T: Bytes<For>, For: bytes.Use, I: format.Reader of bytes.In>(
-  edit input: I,
-  depth: format.Levels,
-) -> T? {
-  T.get_from(edit input, depth)
 }

@@ -3,14 +3,27 @@
 part of ochiai
 
 pub spec fn SavedEvidence.is_valid<Part: Key>(self) -> Bool {
-  @has_valid_groups() and if @kept_failures is some(kept) { kept.is_valid(@total, @groups) }
+  are_valid_groups(@own_groups(), @total)
+    and if @has_divider() {
+      are_valid_failures(@groups[@group_count() + 1..], @total, @own_groups())
+    }
 }
 
+// How many entries come before the first that has no parts and no runs.
+spec fn SavedEvidence.group_count(self) -> Int {
+  @groups.find_where(entry => entry.parts.size + entry.tally.failed + entry.tally.passed == 0)
+    else @groups.size
+}
+
+spec fn SavedEvidence.has_divider(self) -> Bool { @group_count() < @groups.size }
+
+spec fn SavedEvidence.own_groups(self) -> [SavedGroup<Part>] { @groups[..@group_count()] }
+
 // True if each group has some of the total's runs, and no part is listed twice.
-spec fn SavedEvidence.has_valid_groups<Part: Key>(self) -> Bool {
-  (every group in @groups { group.is_valid(@total) }) and every j in 0..@groups.size {
+spec fn are_valid_groups<Part: Key>(groups: [SavedGroup<Part>], total: SavedTally) -> Bool {
+  (every group in groups { group.is_valid(total) }) and every j in 0..groups.size {
     every i in 0..j {
-      every part in @groups[i].parts { not @groups[j].parts.has(part) }
+      every part in groups[i].parts { not groups[j].parts.has(part) }
     }
   }
 }
@@ -22,20 +35,26 @@ spec fn SavedGroup.is_valid<Part: Key>(self, total: SavedTally) -> Bool {
     and has_no_repeats(@parts)
 }
 
-// True if these and those not kept come to the total, each is of whole groups, and each part's
-// failures are those that were kept and at most all of the others.
-spec fn SavedFailures.is_valid<Part: Key>(
-  self,
+// True if these come to the total, each is of whole groups, and each part's failures are those that
+// were kept and at most all of the others. The first entry counts those that weren't kept.
+spec fn are_valid_failures<Part: Key>(
+  entries: [SavedGroup<Part>],
   total: SavedTally,
   groups: [SavedGroup<Part>],
 ) -> Bool {
-  @runs.sum(run => run.times) + @not_kept == total.failed
-    and (every run in @runs { is_made_of(run.parts, groups) })
+  if not lists_failures(entries) { return false }
+  (not_kept, runs) = (entries[0].tally.failed, entries[1..])
+  runs.sum(run => run.tally.failed) + not_kept == total.failed
+    and (every run in runs { is_made_of(run.parts, groups) })
     and every group in groups {
-      every part in group.parts {
-        0 <= group.tally.failed - times_with(@runs, part) <= @not_kept
-      }
+      every part in group.parts { 0 <= group.tally.failed - times_with(runs, part) <= not_kept }
     }
+}
+
+spec fn lists_failures<Part>(entries: [SavedGroup<Part>]) -> Bool {
+  entries.size > 0
+    and entries[0].parts.size == 0
+    and every entry in entries { entry.tally.passed == 0 }
 }
 
 spec fn is_made_of<Part: Key>(parts: [Part], groups: [SavedGroup<Part>]) -> Bool {
@@ -49,25 +68,26 @@ spec fn is_made_of<Part: Key>(parts: [Part], groups: [SavedGroup<Part>]) -> Bool
     }
 }
 
-spec fn times_with<Part: Key>(runs: [SavedFailure<Part>], part: Part) -> Int {
-  runs.sum(run => if run.parts.has(part) { run.times } else { 0 })
+spec fn times_with<Part: Key>(runs: [SavedGroup<Part>], part: Part) -> Int {
+  runs.sum(run => if run.parts.has(part) { run.tally.failed } else { 0 })
 }
 
 // True if these runs give every count that the kept failures do.
 spec fn are_saved_as<Part: Key + Copy + Owned>(
   kept: Failures<Part>,
-  runs: [SavedFailure<Part>],
+  runs: [SavedGroup<Part>],
 ) -> Bool {
-  kept.count == runs.sum(run => run.times)
+  kept.count == runs.sum(run => run.tally.failed)
     and (every part: Part { kept.count_with(part) == times_with(runs, part) })
     and (every named: List<Part> {
-      kept.left(named) == runs.sum(run => if is_left(run.parts, named) { run.times } else { 0 })
+      kept.left(named)
+        == runs.sum(run => if is_left(run.parts, named) { run.tally.failed } else { 0 })
     })
     and every named: List<Part> {
       every part: Part {
         kept.left_with(named, part)
           == runs.sum(run => if is_left(run.parts, named) and run.parts.has(part) {
-            run.times
+            run.tally.failed
           } else {
             0
           })
@@ -77,21 +97,24 @@ spec fn are_saved_as<Part: Key + Copy + Owned>(
 
 // True if what's saved has just the counts, the groups and the kept failures of this evidence.
 pub spec fn Evidence.is_saved_as(self, saved: SavedEvidence<Part>) -> Bool {
-  @has_groups_saved_as(saved)
-    and @keeps_failures == (saved.kept_failures is not none)
-    and if saved.kept_failures is some(kept) { are_saved_as(@failures, kept.runs) }
+  saved.total.says(@total)
+    and @has_groups(saved.own_groups())
+    and @keeps_failures == saved.has_divider()
+    and if saved.has_divider() {
+      saved.group_count() + 2 <= saved.groups.size
+        and are_saved_as(@failures, saved.groups[saved.group_count() + 1..][1..])
+    }
 }
 
-spec fn Evidence.has_groups_saved_as(self, saved: SavedEvidence<Part>) -> Bool {
-  saved.total.says(@total)
-    and (every group in saved.groups {
-      every part in group.parts {
-        group.tally.says(@tally_of(part))
-          and every other: Part { group.parts.has(other) == not @separates(other, part) }
-      }
-    })
+spec fn Evidence.has_groups(self, groups: [SavedGroup<Part>]) -> Bool {
+  (every group in groups {
+    every part in group.parts {
+      group.tally.says(@tally_of(part))
+        and every other: Part { group.parts.has(other) == not @separates(other, part) }
+    }
+  })
     and every part: Part {
-      @tally_of(part) == Tally {} or any group in saved.groups { group.parts.has(part) }
+      @tally_of(part) == Tally {} or any group in groups { group.parts.has(part) }
     }
 }
 

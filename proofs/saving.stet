@@ -57,19 +57,25 @@ proof fn Evidence.grouping_is_disjoint(self, groups: [Group<Part>], parts: [Part
   }
 }
 
+// True if these are the entries that follow this evidence's divider.
+spec fn Evidence.has_failures(self, entries: [SavedGroup<Part>]) -> Bool {
+  lists_failures(entries)
+    and entries[0].tally.failed == @total.failed - @failures.count
+    and are_saved_as(@failures, entries[1..])
+    and every run in entries[1..] { is_whole_groups(run.parts, @histories) }
+}
+
 proof fn Evidence.saved_failures_are_valid(
   self,
-  saved: SavedEvidence<Part>,
-  kept: SavedFailures<Part>,
+  groups: [SavedGroup<Part>],
+  entries: [SavedGroup<Part>],
 ) {
-  require @has_groups_saved_as(saved), are_saved_as(@failures, kept.runs)
-  require kept.not_kept == @total.failed - @failures.count
-  require every run in kept.runs { is_whole_groups(run.parts, @histories) }
-  claim kept.is_valid(saved.total, saved.groups)
+  require @has_groups(groups), @has_failures(entries)
+  claim are_valid_failures(entries, SavedTally(@total), groups)
 
-  prove every run in kept.runs { is_made_of(run.parts, saved.groups) } by {
+  prove every run in entries[1..] { is_made_of(run.parts, groups) } by {
     prove every part in run.parts { @tally_of(part) != Tally {} }
-    prove every group in saved.groups {
+    prove every group in groups {
       every a in group.parts {
         every b in group.parts { label_in(@histories, a) == label_in(@histories, b) }
       }
@@ -112,5 +118,27 @@ proof fn whole_by_first_parts<Part: Key + Copy + Owned>(
     prove label_in(histories, a) == index + 1
     prove parts.has(group.parts[0]) and label_in(histories, group.parts[0]) == index + 1
     prove is_with_its_group(group.parts[0], parts, groups, histories)
+  }
+}
+
+// The saved form has all that a user can ask about.
+pub proof fn Evidence.saved_alike_agree(self, other: Evidence<Part>, saved: SavedEvidence<Part>) {
+  require @is_saved_as(saved), other.is_saved_as(saved)
+  claim @agrees_with(other)
+    and @keeps_the_same_as(other)
+    and @keeps_failures == other.keeps_failures
+
+  @same_groups_agree(other, saved.own_groups())
+}
+
+proof fn Evidence.same_groups_agree(self, other: Evidence<Part>, groups: [SavedGroup<Part>]) {
+  require @total == other.total, @has_groups(groups), other.has_groups(groups)
+  claim @agrees_with(other)
+
+  prove every part: Part { @tally_of(part) == other.tally_of(part) }
+  prove every a: Part {
+    every b: Part { @separates(a, b) == other.separates(a, b) }
+  } by {
+    cases groups.any(group => group.parts.has(a))
   }
 }

@@ -1,7 +1,7 @@
 import bytes { Bytes }
 import codec
 import json { Json }
-import ochiai { Count, Evidence, FailuresNotKept, Tally }
+import ochiai { Evidence, FailuresNotKept }
 import ./cases { a_without_cache, evidence_a, leads_of_a, ranking_of_a, shown, shown_leads }
 
 fn via_json(evidence: Evidence<Text>) -> Evidence<Text> {
@@ -21,14 +21,16 @@ test "each different failure is saved once, after the groups" {
   evidence.merge(batch)
 
   saved = `{"total":{"failed":5,"passed":1},`
-    + `"groups":[{"parts":["a","b"],"tally":{"failed":5,"passed":1}}],`
-    + `"kept_failures":{"runs":[{"parts":["a","b"],"times":5}],"not_kept":0}}`
+    + `"groups":[{"parts":["a","b"],"tally":{"failed":5,"passed":1}},`
+    + `{"parts":[],"tally":{"failed":0,"passed":0}},`  // The divider.
+    + `{"parts":[],"tally":{"failed":0,"passed":0}},`  // The failures that weren't kept.
+    + `{"parts":["a","b"],"tally":{"failed":5,"passed":0}}]}`
   expect json.encode(evidence) == saved
 
   sent = bytes.encode(evidence)
   expect codec.hex(sent)
-    == "83412706642d9682057b09f700a102ddb318fc056241614162"
-      + "a102997d18fc82182fa5e60501624161416282182fa5e60501"
+    == "8206642d96a402997d18fc82182fa5e60501624161416282182fa5e6000060"
+      + "82182fa5e600006082182fa5e60500624161416282182fa5e60501"
   for size in 0..sent.size {
     expect bytes.try_decode<Evidence<Text>>(sent[..size]) is none
   }
@@ -84,44 +86,64 @@ fn altered_a(from: Str, to: Str) -> Text {
   saved.replace(from, to)
 }
 
-test "kept failures that disagree with the counts, or lack a count, are refused" {
+const divider = `{"parts":[],"tally":{"failed":0,"passed":0}},`
+const font_failure = `{"parts":["main","render","font"],"tally":{"failed":2,"passed":0}}`
+
+test "a kept failure that disagrees with the counts, or lacks a count, is refused" {
   (from, to) = each(
-    (`"times":2`, `"times":3`),
-    (`"times":2`, `"times":1`),
-    (`"times":2`, `"times":9223372036854775807`),
-    (`"times":2`, `"times":-2`),
-    (`"times":2`, `"time":2`),
-    (`"not_kept":0`, `"not_kept":1`),
-    (`"not_kept":0`, `"unkept":0`),
-    (`["main","render","font"]`, `["main","render"]`),
-    (`["main","render","font"]`, `["main","render","font","cache"]`),
-    (`["main","render","font"]`, `["main","render","font","nowhere"]`),
+    (`"failed":2`, `"failed":3`),
+    (`"failed":2`, `"failed":1`),
+    (`"failed":2`, `"failed":9223372036854775807`),
+    (`"failed":2`, `"failed":-2`),
+    (`"failed":2`, `"fail":2`),
+    (`"passed":0`, `"passed":1`),
+    (`,"font"`, ""),
+    (`"font"`, `"font","cache"`),
+    (`"font"`, `"font","nowhere"`),
   )
-  expect json.decode<Evidence<Text>>(altered_a(from, to)) fails json.Error { .. }
+  saved = altered_a(font_failure, font_failure.replace(from, to))
+  expect json.decode<Evidence<Text>>(saved) fails json.Error { .. }
+}
+
+test "a wrong or missing count of the failures that weren't kept is refused" {
+  not_kept = each(
+    "",
+    `{"parts":[],"tally":{"failed":1,"passed":0}},`,
+    `{"parts":[],"tally":{"failed":0,"passed":1}},`,
+    `{"parts":["font"],"tally":{"failed":0,"passed":0}},`,
+  )
+  saved = altered_a(divider + divider, divider + not_kept)
+  expect json.decode<Evidence<Text>>(saved) fails json.Error { .. }
+
+  only_divider = `{"total":{"failed":0,"passed":0},"groups":[` + divider.trim_suffix(",") + `]}`
+  expect json.decode<Evidence<Text>>(only_divider) fails json.Error { .. }
 }
 
 test "a saved failure is read as `record` would take it" {
   saved = altered_a(
-    `{"parts":["main","render","font"],"times":2}`,
-    `{"parts":["font","main","render","font"],"times":1},{"parts":["cache"],"times":0},`
-      + `{"parts":["main","render","font"],"times":1}`,
+    font_failure,
+    `{"parts":["font","main","render","font"],"tally":{"failed":1,"passed":0}},`
+      + `{"parts":["cache"],"tally":{"failed":0,"passed":0}},`
+      + `{"parts":["main","render","font"],"tally":{"failed":1,"passed":0}}`,
   )
   expect json.encode(json.decode<Evidence<Text>>(saved)) == json.encode(evidence_a())
 }
 
 // What some other writer might send.
-data Batch is Json, Bytes { total: Counts, groups: List<Members>, kept_failures: Kept }
-data Counts { failed: Int, passed: Int }
-data Members { parts: List<Text>, tally: Counts }
-data Kept { runs: List<Failed>, not_kept: Int }
-data Failed { parts: List<Text>, times: Int }
+data Batch is Json, Bytes { total: Counts, groups: List<Entry> }
+data Counts { failed: Int, passed: Int = 0 }
+data Entry { parts: List<Text>, tally: Counts }
 
 // One group, of a, b and c, was in `failed` of 5 failures. One run is kept, which failed twice.
 fn loads(parts: List<Text>, failed: Int) -> Bool {
   batch = Batch {
     total: Counts { failed: 5, passed: 1 },
-    groups: [Members { parts: ["a", "b", "c"], tally: Counts { failed, passed: 1 } }],
-    kept_failures: Kept { runs: [Failed { parts, times: 2 }], not_kept: 3 },
+    groups: [
+      Entry { parts: ["a", "b", "c"], tally: Counts { failed, passed: 1 } },
+      Entry { parts: [], tally: Counts { failed: 0 } },
+      Entry { parts: [], tally: Counts { failed: 3 } },
+      Entry { parts, tally: Counts { failed: 2 } },
+    ],
   }
 
   from_json = json.try_decode<Evidence<Text>>(json.encode(batch))
