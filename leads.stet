@@ -80,17 +80,35 @@ fn Evidence.leads_among(self, parts: [Part]) -> Leads<Part> {
   spec all_tallies = tallies
   spec all_failures = failures
   explanation = explaining.explain(tallies, failures)
-  leads = explanation.steps.map(step => Lead {
-    groups: step.groups.map(number => Group {
-      parts: groups[number].parts,
-      tally: step.tally,
-      all_failures: step.all_failures,
-    }),
-  })
-
+  leads = explanation.steps.map(step => lead_for(step, groups))
   answer = Leads { leads, unexplained: explanation.unexplained }
   proof @steps_give_leads(answer, explanation.steps, groups, all_tallies, all_failures, parts)
   answer
+}
+
+fn lead_for<Part: Key + Copy + Owned>(step: explaining.Step, groups: [Group<Part>]) -> Lead<Part> {
+  proved require every number in step.groups {
+    number < groups.size and groups[number].parts.size > 0
+  }
+
+  claim is_lead_for(result, step, groups)
+
+  var tied = List<Group<Part>>()
+  for at, number in step.groups {
+    invariant tied.size == at and every done, group in tied {
+      group.parts == groups[step.groups[done]].parts
+        and group.tally == step.tally
+        and group.all_failures == step.all_failures
+    }
+
+    tied.push(Group {
+      parts: groups[number].parts,
+      tally: step.tally,
+      all_failures: step.all_failures,
+    })
+  }
+
+  Lead { groups: tied }
 }
 
 // Returns the kept failures, with the positions of their groups in place of their parts.

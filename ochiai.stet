@@ -13,7 +13,7 @@ part proofs/uniqueness
 part proofs/whats_left
 
 import ./explaining
-import ./failures { Failures, has_no_repeats, has_same_parts, is_left }
+import ./failures { Counts, Failures, has_no_repeats, has_same_parts, is_left }
 import ./labels { Label, Relabeling, unseen }
 import ./tally { is_sum }
 

@@ -88,7 +88,7 @@ fn Evidence.ranked_without(self, named: [Part], parts: [Part]) -> List<Group<Par
   left = @failures.counts_without(named)
   if left.all == 0 { return none }
   whole = @grouped(parts)
-  var groups = whole.map(group => group.with_failures(left.of(group.parts[0]), left.all))
+  var groups = whole.map(group => group.recounted(left))
   spec unsorted = groups
   prove every at, group in unsorted { @is_group_without(named, group) } by {
     @recounting_keeps_group(named, whole[at], group)
@@ -101,8 +101,9 @@ fn Evidence.ranked_without(self, named: [Part], parts: [Part]) -> List<Group<Par
 }
 
 // Returns this group with the counts that it has once some failures have been set aside.
-fn Group.with_failures<Part: Copy>(self, failed: Count, all_failures: Count) -> Group<Part> {
-  proved require failed <= @tally.failed, failed <= all_failures
+fn Group.recounted<Part: Key + Copy>(self, left: Counts<Part>) -> Group<Part> {
+  proved require @parts.size > 0, left.of(@parts[0]) <= min(@tally.failed, left.all)
 
-  Group { parts: @parts, tally: Tally { failed, passed: @tally.passed }, all_failures }
+  counts = Tally { failed: left.of(@parts[0]), passed: @tally.passed }
+  Group { parts: @parts, tally: counts, all_failures: left.all }
 }
