@@ -29,6 +29,7 @@ pub fn explain(take tallies: List<Tally>, take failures: List<Failure>) -> Expla
   proved require are_counts_of(tallies, failures),
     failures.sum(failure => failure.times) <= max_runs
   claim never panics
+  claim terminates
   claim result.steps.sum(step => step.tally.failed) + result.unexplained
     == failures.sum(failure => failure.times)
   claim are_steps(result.steps, tallies, failures)
@@ -64,6 +65,7 @@ pub fn explain(take tallies: List<Tally>, take failures: List<Failure>) -> Expla
   var left = Left { count: failures.sum(failure => Int(failure.times)), tallies, failures }
   var steps = List<Step>()
   loop {
+    decreases (left.count, count_stale(queue.items(), left.tallies))
     invariant left.is_after(tops_of(steps), old tallies, old failures)
     invariant are_steps(steps, old tallies, old failures)
     invariant is_heap(queue.items(), ranks_above) and left.is_queued_in(queue.items())
@@ -84,6 +86,7 @@ pub fn explain(take tallies: List<Tally>, take failures: List<Failure>) -> Expla
     spec queued = queue.items()
     proof candidates_can_be_queued(queued)
     first = queue.pop(ranks_above) else break
+    proof one_more_queued(queued, queue.items(), first, left.tallies)
     prove every candidate in queued { candidate == first or queue.items().has(candidate) }
     current = left.tallies[first.group]
     if current == first.tally {
@@ -105,6 +108,7 @@ pub fn explain(take tallies: List<Tally>, take failures: List<Failure>) -> Expla
       proof candidates_can_be_queued(queue.items() + [updated])
       spec others = queue.items()
       queue.push(updated, ranks_above)
+      proof one_more_queued(queue.items(), others, updated, left.tallies)
       prove every candidate in others { queue.items().has(candidate) }
     }
 

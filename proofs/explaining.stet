@@ -286,3 +286,19 @@ proof fn Left.stays_queued(self, queued: [Candidate], first: Candidate, queue: [
     or queue.has(Candidate { ..first, tally: @tallies[first.group] })
   claim @is_queued_in(queue)
 }
+
+// How many candidates have a tally that's out of date.
+spec fn count_stale(queue: [Candidate], tallies: [Tally]) -> Int {
+  queue.count(candidate => tallies.get(candidate.group) != candidate.tally)
+}
+
+proof fn one_more_queued(
+  queue: [Candidate],
+  earlier: [Candidate],
+  added: Candidate,
+  tallies: [Tally],
+) {
+  require is_permutation(queue, earlier + [added])
+  claim count_stale(queue, tallies)
+    == count_stale(earlier, tallies) + Int(tallies.get(added.group) != added.tally)
+}
