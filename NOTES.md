@@ -1,7 +1,10 @@
 # Notes
 
 ## Open questions
-None.
+- **Is it acceptable that kept failures are saved in the `groups` list, after a divider?** A field of
+  their own would read better. But bytes name every field, so it would change the saved form of
+  evidence that keeps none, and older builds would refuse that. Writing the bytes by hand avoids it,
+  but then `stet add` reports the package as not proved. README.md shows the form.
 
 ## Rules that must always hold
 1. I get the same ranking however my runs are ordered, split into batches or merged.
@@ -33,12 +36,11 @@ None.
   the total. To compare across evidence, use their groups.
 - Saved evidence lists parts and kept failures in the order that they arrived, so the same runs in
   another order may be saved as different text. It gives the same answers.
-- Saved evidence has to give every count, even a 0: both of each tally, each kept failure's `times`,
-  and how many failures weren't kept. If one is missing or misspelt, the whole batch is refused. Other
-  fields in JSON that the package doesn't know are skipped.
-- A saved group with no parts is skipped, though its counts still have to be valid.
+- Saved evidence has to give both counts of every tally, even a 0. If one is missing or misspelt, the
+  whole batch is refused. Other fields in JSON that the package doesn't know are skipped.
+- A saved group with no parts is skipped, though its counts still have to be valid. If it has no runs
+  either, it's the divider that kept failures follow.
 - A saved failure is read as `record` would take it: a part that's listed twice counts once, and a
   failure that's listed twice adds up. One that happened 0 times is skipped, though its parts still
   have to be whole groups.
-- A build from before failures could be kept reads a batch that keeps them as one that doesn't, if
-  it's JSON, and refuses it if it's bytes.
+- A build from before failures could be kept refuses a batch that keeps them.

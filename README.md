@@ -33,19 +33,58 @@ A part's score is `its failed runs / sqrt(all failed runs * its runs)`, from 0 t
 shows association, and doesn't prove cause. Here no run had `cache` without `evict`, so it would take
 such a run to choose between them. demo/main.stet shows a factory that merges two shifts' evidence.
 
+## Several faults
+
+The biggest fault fills the top of the ranking, and hides the others. Evidence that keeps its failures
+can set aside those that are explained, and rank what's left. Here `cache` and `font` are both faulty.
+
+```stet
+var evidence = Evidence<Text>.new(keeps_failures: true)
+evidence.record(["main", "parse", "cache"], :failed, times: 6)
+evidence.record(["main", "parse"], :passed, times: 2)
+evidence.record(["main", "render", "font"], :failed, times: 2)
+evidence.record(["main", "render"], :passed, times: 4)
+
+ranking = evidence.ranking()                  // cache, main, parse, font, render
+left = evidence.ranking_without(["cache"])    // font, render, main, cache, parse
+
+for lead in evidence.leads().leads {
+  Console.print("{lead.groups[0].parts.join(", ")} explains {lead.explains()} failures")
+}
+```
+```text
+cache explains 6 failures
+font explains 2 failures
+```
+
+The first lead is the top group of the ranking. Its failures are set aside, the next lead is the top
+group of what's left, and so on, until no failure left involves any part.
+
+**A failure that's set aside may have had a second cause.** A fault that only ever failed along with
+`cache` would get no lead. So once you've mended what the leads point to, record the runs again.
+
 ## Calls
 
 | On an `Evidence<Part>` | What it does |
 |-|-|
+| `new(keeps_failures = false)` | Starts evidence with no runs. It stays that kind, which its field `keeps_failures` tells. |
 | `record(parts, outcome, times = 1)` | Adds a run that `:passed` or `:failed`, or `times` such runs. A part that's listed twice counts once. |
 | `merge(other)` | Adds all the runs of other evidence. Merging a batch twice counts it twice. |
 | `ranking()` | Returns the groups, highest score first, or none if no run has failed. A group's parts are in `<` order, and groups that tie are in order of their first parts. |
 | `ranking_by(key)` | The same, with the parts ordered by a key, as in `flag => flag.name`. It fails with `AmbiguousOrder` if the key doesn't put two parts in order. |
+| `ranking_without(parts)` | The ranking with every failed run that involved any of these parts set aside, or none if no failure is left. Counts and scores are those of the runs left. The groups are those of the whole evidence, and all are listed. |
+| `leads()` | Returns the `leads`, and how many failures are `unexplained`, which are those with no parts. |
+| `ranking_without_by(parts, key)`, `leads_by(key)` | The same, by a key. They refuse the keys that `ranking_by` does. |
+| `failures_not_kept()` | How many failed runs weren't kept. If any, the four calls above fail with `FailuresNotKept`, whose `count` is this. |
 | `total`, `tally_of(part)` | How many runs `failed` and `passed`, in all or with that part. |
 | `separates(a, b)` | Whether some run had one of these parts and not the other. |
 
 A `Group` has its `parts`, their `tally` and a `score()` for display. Two very close scores can round
 to one float, so `a.outscores(b)` gives the exact comparison, even between different rankings.
+
+A `Lead` has its `groups`: the top one, and then any that tie with it exactly and were in the very same
+failures left. `explains()` is the failures that it newly explains, and `passes()` and `score()` are
+as they were at that step.
 
 - **Parts** can be of any type that can be a Map's key, such as numbers, text, tuples, records and
   variants. `ranking` needs `<` too, which a record gets from `is Ordered`. For a float, record
@@ -54,10 +93,33 @@ to one float, so `a.outscores(b)` gives the exact comparison, even between diffe
   `TooManyRuns` and change nothing.
 - **Batches from other processes** can travel as JSON or bytes: write `json.encode(evidence)`, read
   `json.decode<Evidence<Text>>(saved)`, and merge.
-- **Cost.** The runs aren't kept, so memory grows only with the number of different parts. `record`
+- **The two kinds** merge in either direction. Evidence that keeps failures takes the other's kept
+  ones, and counts the rest as not kept. Evidence that doesn't keeps none, so it suits batches that
+  only have passes.
+- **Cost.** Unless failures are kept, memory grows only with the number of different parts. `record`
   takes time for the parts of that run, `merge` for those of `other`, and a ranking sorts all the
   parts. With a million parts, recording 2,000 runs of 10,000 parts each took 1 to 1.5 s, and
   ranking them 0.15 s (test/large.stet).
+- **Keeping failures** also takes a copy of the parts of each different failed run, but nothing for
+  passes or repeats. With 200 failures among such runs, and nearly a million groups, what's left took
+  0.6 s and the leads 1.6 s. 5,000 leads among 100,000 parts took 0.2 s (test/large_failures.stet).
+
+### The saved form
+
+A batch has its `total` and its `groups`, each with `parts` and a `tally`. If it keeps failures, that
+list goes on with a divider, the number of failures that weren't kept, and each different kept failure.
+The comments here aren't part of it.
+
+```text
+{"total":{"failed":5,"passed":1},"groups":[
+  {"parts":["a","b"],"tally":{"failed":5,"passed":1}},   a group
+  {"parts":[],"tally":{"failed":0,"passed":0}},          the divider
+  {"parts":[],"tally":{"failed":2,"passed":0}},          2 failures weren't kept
+  {"parts":["a","b"],"tally":{"failed":3,"passed":0}}]}  this failure happened 3 times
+```
+
+Batches from before failures could be kept still load. If your program recorded its saved types with
+that version, `stet check` asks you to vouch for this once, by accepting `Evidence:same`.
 
 ## What's proved
 
@@ -74,19 +136,35 @@ to one float, so `a.outscores(b)` gives the exact comparison, even between diffe
   counts. A part that was in no failure never does.
 - `record` and `merge` fail exactly when there would be too many runs, and then change nothing.
 - `ranking_by` fails exactly when two parts have the same key, or keys that a NaN leaves with no order.
-- The saved form of any evidence reads back from JSON or bytes, and loads with the same total, counts
-  and groups. So all of the above holds for batches that were saved.
-- A saved form is refused exactly when it repeats a part, or a group has no runs, or has more failures
-  or passes than the total. Otherwise it loads with just the counts and groups that it lists.
-- Ranking, and converting to and from the saved form, never panic. Nor do `record` and `merge`, unless
-  they run out of labels (see below). The package's own indexes and arithmetic never go out of range.
+- `ranking_without` and `leads` are refused exactly when some failure was recorded in, or merged
+  through, evidence that doesn't keep them, and say how many. Their `_by` forms otherwise refuse just
+  the keys that `ranking_by` does. Recording and merging never change the kind.
+- What's left has the counts of evidence that never had the runs set aside. It has all the groups of
+  the whole evidence, in exact order, and is none exactly when no failure is left.
+- Each lead starts with the top group of what the earlier ones left, and has just the groups with the
+  same counts whose failures left were all among that one's, in the user's order.
+- Each failed run is counted once: by the first lead that it involved, or as unexplained if it had no
+  parts. Every lead explains at least one.
+- With failures kept, evidence of the same runs gives the same leads and the same ranking of what's
+  left, in whatever order or batches they came.
+- The saved form of any evidence reads back from JSON or bytes, and loads with the same total, counts,
+  groups, kind and counts of kept failures. So all of the above holds for batches that were saved.
+- A saved form is refused exactly when it repeats a part among its groups, or a group has no runs, or
+  has more failures or passes than the total, or what follows a divider is wrong. That has to be laid
+  out as above, add up to the total's failures, and have only whole groups. Each part's failures have
+  to be its kept ones, plus at most those that weren't kept. Otherwise it loads with just the counts,
+  groups and failures that it lists.
+- Ranking, what's left, leads, and converting to and from the saved form, never panic. Nor do `record`
+  and `merge`, unless they run out of labels (see below). The package's own indexes and arithmetic
+  never go out of range.
 
 ### Where the proofs stop
 
 - **Types.** Generic code is proved for particular types. The laws about lists of runs, in
   proved.stet, are for parts that are Ints. The claims on each call, and on saving, are for Int and
   Text. `ranking_by` is proved for Int parts with any key that gives an Int or an `(Int, F64)`, and
-  for Text with one key.
+  for Text with one key. `ranking_without_by` and `leads_by` are proved for Int parts with any key
+  that gives an Int.
 - **Saving.** The proof converts evidence to its saved form, writes that, reads it and converts it
   back. That `json.encode`, `json.decode` and the same calls for bytes take just those steps for an
   `Evidence` is only tested.
@@ -102,7 +180,11 @@ including near ties and runs that don't fit. Only tests cover:
   exact order
 - that a saved batch is refused if it's cut short, or a count is missing, negative or too large
 - that the saved JSON and bytes keep their layout
+- that a repeat of a failure takes no more room
+- that a lead's `passes()` and `score()` are those of its first group
 - which two parts an `AmbiguousOrder` names.
+
+slow/adding.sh checks that `stet add` accepts the package, which the proofs alone don't show.
 
 Loading can't tell whether the saved runs really happened, and takes the groups on trust. So another
 program that writes a batch has to put parts that were in the same runs in one group.

@@ -9,6 +9,17 @@ test "each fault gets a lead" {
   expect shown(evidence.ranking()) == ranking_of_a
 }
 
+test "README.md's example with two faults prints what it says" {
+  evidence = evidence_a()
+  ranking = evidence.ranking() else panic("a run failed")
+  left = evidence.ranking_without(["cache"]) else panic("a failure is left")
+  expect ranking.map(group => group.parts[0]).join(", ") == "cache, main, parse, font, render"
+  expect left.map(group => group.parts[0]).join(", ") == "font, render, main, cache, parse"
+  expect evidence.leads().leads
+      .map(lead => "{lead.groups[0].parts.join(", ")} explains {lead.explains()} failures")
+    == ["cache explains 6 failures", "font explains 2 failures"]
+}
+
 test "groups that tie in the same failures left share a lead, and other ties follow the order" {
   evidence = evidence_b()
   expect shown_leads(evidence.leads())
