@@ -25,6 +25,7 @@ pub spec fn are_counts_of(tallies: [Tally], failures: [Failure]) -> Bool {
     }
 }
 
+// Takes the top group and sets its failures aside, until no group has any left.
 pub fn explain(take tallies: List<Tally>, take failures: List<Failure>) -> Explanation {
   proved require are_counts_of(tallies, failures),
     failures.sum(failure => failure.times) <= max_runs
@@ -46,9 +47,6 @@ pub fn explain(take tallies: List<Tally>, take failures: List<Failure>) -> Expla
   var queue = Heap<Candidate>()
   for group, tally in tallies {
     invariant is_heap(queue.items(), ranks_above)
-    invariant every candidate in queue.items() {
-      candidate.group < group and candidate.tally.failed > 0
-    }
 
     invariant every done, counts in tallies[..group] {
       if counts.failed > 0 {
@@ -236,7 +234,6 @@ fn Left.set_aside(edit self, at: Size) {
   if times == 0 { return }  // This keeps each failure's groups from being visited more than once.
   @count -= times
   for done, group in @failures[at].groups {
-    invariant @tallies.size == old @tallies.size
     invariant every number, tally in @tallies {
       tally.passed == (old @tallies)[number].passed
         and tally.failed

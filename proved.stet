@@ -258,8 +258,6 @@ pub fn merge_and_keep(
 pub proof fn passes_need_no_keeping(evidence: Evidence<Int>, runs: [Run]) {
   require describes(evidence, runs), evidence.total.failed == 0
   claim keeps(evidence, runs)
-
-  prove every run in runs { run.outcome != :failed }
 }
 
 pub fn send_and_keep(batch: Evidence<Int>, runs: [Run], as_json: Bool) -> Evidence<Int>? {
@@ -447,7 +445,6 @@ pub fn each_failure_is_counted_once(evidence: Evidence<Int>, runs: [Run]) -> Lea
     run.is_failure_left(named) == (run.outcome == :failed and run.parts.is_empty())
   } by {
     if run.parts.first() is some(part) {
-      prove evidence.failures_left_with(named, part) == 0
       prove runs.count(each => each.is_failure_left(named) and each.parts.has(part)) == 0
     }
   }

@@ -97,13 +97,6 @@ spec fn Left.is_queued_in(self, queue: [Candidate]) -> Bool {
   }
 }
 
-pub proof fn sums_agree<A: Exact, B: Exact>(a: [A], b: [B], f: fn(A) -> Int, g: fn(B) -> Int) {
-  require a.size == b.size, every at in 0..a.size { f(a[at]) == g(b[at]) }
-  claim a.sum(f) == b.sum(g)
-
-  if a.size > 0 { sums_agree(a[..a.size - 1], b[..b.size - 1], f, g) }
-}
-
 proof fn Left.has_counts_left(self, named: [Size], tallies: [Tally], failures: [Failure]) {
   require @is_after(named, tallies, failures)
   claim @count == count_left(failures, named)
@@ -111,40 +104,7 @@ proof fn Left.has_counts_left(self, named: [Size], tallies: [Tally], failures: [
     if group < tallies.size {
       @tallies[group].failed == count_left_with(failures, named, group)
     }
-  } by {
-    @has_count_left(named, tallies, failures, group)
   }
-
-  sums_agree(
-    @failures,
-    failures,
-    failure => failure.times,
-    failure => if is_left(failure.groups, named) { failure.times } else { 0 },
-  )
-}
-
-proof fn Left.has_count_left(
-  self,
-  named: [Size],
-  tallies: [Tally],
-  failures: [Failure],
-  group: Size,
-) {
-  require @is_after(named, tallies, failures)
-  claim if group < tallies.size {
-    @tallies[group].failed == count_left_with(failures, named, group)
-  }
-
-  sums_agree(
-    @failures,
-    failures,
-    failure => if failure.groups.has(group) { failure.times } else { 0 },
-    failure => if is_left(failure.groups, named) and failure.groups.has(group) {
-      failure.times
-    } else {
-      0
-    },
-  )
 }
 
 proof fn candidates_can_be_queued(queue: [Candidate]) {
@@ -160,9 +120,6 @@ proof fn candidates_can_be_queued(queue: [Candidate]) {
     scores_are_ordered(a.tally, b.tally, c.tally)
     scores_are_ordered(b.tally, c.tally, a.tally)
     scores_are_ordered(c.tally, a.tally, b.tally)
-    scores_are_ordered(b.tally, a.tally, c.tally)
-    scores_are_ordered(c.tally, b.tally, a.tally)
-    scores_are_ordered(a.tally, c.tally, b.tally)
   }
 }
 
@@ -182,7 +139,6 @@ proof fn Left.first_is_top(self, queue: [Candidate], first: Candidate) {
         and other.tally.passed == tally.passed
     ) is some(other) {
       worse_counts_outscore(other.tally, tally)
-      scores_are_ordered(other.tally, tally, first.tally)
       scores_are_ordered(tally, other.tally, first.tally)
       scores_are_ordered(first.tally, tally, other.tally)
     }
@@ -222,22 +178,7 @@ proof fn Left.step_is_right(
   claim step.groups[0] == top and later.is_after(named + [top], tallies, failures)
   claim is_step(step, named, named + [top], tallies, failures)
 
-  prove step.groups.has(step.groups[0]) and step.groups[0] == top
-  prove every failure in failures {
-    is_left(failure.groups, named + [top])
-      == (is_left(failure.groups, named) and not failure.groups.has(top))
-  }
-
-  prove later.is_after(named + [top], tallies, failures)
-
   @has_counts_left(named, tallies, failures)
-  later.has_counts_left(named + [top], tallies, failures)
-  prove every group: Size {
-    every tally: Tally {
-      is_tally_left(tally, group, named, tallies, failures)
-        == (group < @tallies.size and @tallies[group] == tally)
-    }
-  }
 }
 
 proof fn one_more_step(steps: [Step], step: Step, tallies: [Tally], failures: [Failure]) {
@@ -245,9 +186,6 @@ proof fn one_more_step(steps: [Step], step: Step, tallies: [Tally], failures: [F
   require is_step(step, tops_of(steps), tops_of(steps) + [step.groups[0]], tallies, failures)
   claim tops_of(steps + [step]) == tops_of(steps) + [step.groups[0]]
   claim are_steps(steps + [step], tallies, failures)
-
-  prove tops_of(steps + [step]) == tops_of(steps) + [step.groups[0]]
-  prove every at in 0..=steps.size { tops_of(steps + [step])[..at] == tops_of(steps)[..at] }
 }
 
 // A group that loses all its failures with the top one's was in every one of them, if it had as
@@ -261,20 +199,9 @@ proof fn Left.ties_share_failures(self, later: Left, top: Size, group: Size, at:
   }
 
   if later.tallies[group].failed == 0 and not @failures[at].groups.has(group) {
-    prove every failure in later.failures { failure.times == 0 or not failure.groups.has(group) }
     prove every each, failure in @failures {
       failure.times == 0 or not failure.groups.has(group) or failure.groups.has(top)
-    } by {
-      prove later.failures[each].times == 0 or not later.failures[each].groups.has(group)
     }
-
-    sum_le(
-      @failures.without(at),
-      failure => if failure.groups.has(group) { failure.times } else { 0 },
-      failure => if failure.groups.has(top) { failure.times } else { 0 },
-    )
-    sum_without(@failures, at, failure => if failure.groups.has(group) { failure.times } else { 0 })
-    sum_without(@failures, at, failure => if failure.groups.has(top) { failure.times } else { 0 })
   }
 }
 

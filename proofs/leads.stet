@@ -37,36 +37,10 @@ proof fn Evidence.numbering_keeps_counts(
   claim explaining.are_counts_of(tallies, failures)
   claim failures.sum(failure => failure.times) == @total.failed
 
-  runs = @failures.runs.entry_list()
-  explaining.sums_agree(failures, runs, failure => failure.times, run => run.value)
   prove every number in 0..groups.size {
     failures.sum(failure => if failure.groups.has(number) { failure.times } else { 0 })
       == @failures.count_with(groups[number].parts[0])
-  } by {
-    numbering_keeps_count(failures, runs, number, groups[number].parts[0])
   }
-}
-
-proof fn numbering_keeps_count<Part: Key + Copy + Owned>(
-  failures: [explaining.Failure],
-  runs: [MapEntry<List<Part>, Count>],
-  number: Size,
-  part: Part,
-) {
-  require failures.size == runs.size
-  require every at, failure in failures {
-    failure.times == runs[at].value and failure.groups.has(number) == runs[at].key.has(part)
-  }
-
-  claim failures.sum(failure => if failure.groups.has(number) { failure.times } else { 0 })
-    == runs.sum(run => if run.key.has(part) { run.value } else { 0 })
-
-  explaining.sums_agree(
-    failures,
-    runs,
-    failure => if failure.groups.has(number) { failure.times } else { 0 },
-    run => if run.key.has(part) { run.value } else { 0 },
-  )
 }
 
 // True if these are the first parts of the groups with these numbers.
@@ -108,19 +82,6 @@ proof fn numbering_keeps_what_is_left<Part: Key + Copy + Owned>(
     are_first_parts(named, numbers, groups)
   require number < groups.size, groups[number].parts.first() == part
   claim explaining.count_left_with(failures, numbers, number) == kept.left_with(named, part)
-
-  runs = kept.runs.entry_list()
-  numbering_keeps_all_left(kept, groups, failures, named, numbers)
-  explaining.sums_agree(
-    failures,
-    runs,
-    failure => if is_left(failure.groups, numbers) and failure.groups.has(number) {
-      failure.times
-    } else {
-      0
-    },
-    run => if is_left(run.key, named) and run.key.has(part) { run.value } else { 0 },
-  )
 }
 
 proof fn numbering_keeps_all_left<Part: Key + Copy + Owned>(
@@ -137,22 +98,6 @@ proof fn numbering_keeps_all_left<Part: Key + Copy + Owned>(
   }
 
   claim explaining.count_left(failures, numbers) == kept.left(named)
-
-  runs = kept.runs.entry_list()
-  prove every at, failure in failures {
-    is_left(failure.groups, numbers) == is_left(runs[at].key, named)
-  } by {
-    prove every i in 0..numbers.size {
-      failure.groups.has(numbers[i]) == runs[at].key.has(named[i])
-    }
-  }
-
-  explaining.sums_agree(
-    failures,
-    runs,
-    failure => if is_left(failure.groups, numbers) { failure.times } else { 0 },
-    run => if is_left(run.key, named) { run.value } else { 0 },
-  )
 }
 
 // True if what's left of each part is what's left of its numbered group, or nothing if it has none.
@@ -244,25 +189,14 @@ proof fn Evidence.step_gives_lead(
   @numbering_leaves_the_same(named, numbers, groups, failures)
   @numbering_leaves_the_same(later, later_numbers, groups, failures)
   prove step.tally.failed > 0 and step.all_failures == @failures_left(named)
-  prove every number, group in groups {
-    every part in group.parts {
-      every counts: Tally {
-        @is_tally_without(named, part, counts)
-          == explaining.is_tally_left(counts, number, numbers, tallies, failures)
-      }
-    }
-  }
 
   prove every at, group in lead.groups {
     @is_group_without(named, group)
       and group.parts.strictly_sorted((a, b) => is_earlier(parts, a, b))
   } by {
-    prove step.groups.has(step.groups[at])
     prove explaining.is_tally_left(step.tally, step.groups[at], numbers, tallies, failures)
-    @recounting_keeps_group(named, groups[step.groups[at]], group)
   }
 
-  prove step.groups.strictly_sorted((a, b) => a < b)
   prove lead.groups.strictly_sorted(
     (a, b) => starts_before(a, b, (x, y) => is_earlier(parts, x, y))
   )
@@ -308,9 +242,7 @@ proof fn Evidence.step_gives_lead(
       any group in lead.groups { group.parts.has(part) }
     }
   } by {
-    prove @tally_of(part).runs() > 0
     if groups.find_where(group => group.parts.has(part)) is some(number) {
-      prove step.groups.has(number)
       if step.groups.find(number) is some(at) { prove lead.groups[at].parts.has(part) }
     }
   }
@@ -359,11 +291,7 @@ proof fn Evidence.steps_give_leads(
   }
 
   @numbering_leaves_the_same(named, numbers, groups, failures)
-  prove every part: Part { @failures_left_with(named, part) == 0 } by {
-    if groups.find_where(group => group.parts.has(part)) is some(number) {
-      prove explaining.count_left_with(failures, numbers, number) == 0
-    }
-  }
+  prove every part: Part { @failures_left_with(named, part) == 0 }
 }
 
 // Leads by the parts' positions in a list are also leads by any order that the list is sorted in.

@@ -107,18 +107,6 @@ proof fn whole_by_first_parts<Part: Key + Copy + Owned>(
   require is_loaded(histories, groups, groups.size, [])
   require every part in parts { is_with_its_group(part, parts, groups, histories) }
   claim is_made_of(parts, groups) and is_whole_groups(parts, histories)
-
-  prove every index, group in groups {
-    every a in group.parts {
-      if parts.has(a) {
-        every b in group.parts { parts.has(b) }
-      }
-    }
-  } by {
-    prove label_in(histories, a) == index + 1
-    prove parts.has(group.parts[0]) and label_in(histories, group.parts[0]) == index + 1
-    prove is_with_its_group(group.parts[0], parts, groups, histories)
-  }
 }
 
 // The saved form has all that a user can ask about.
@@ -136,9 +124,4 @@ proof fn Evidence.same_groups_agree(self, other: Evidence<Part>, groups: [SavedG
   claim @agrees_with(other)
 
   prove every part: Part { @tally_of(part) == other.tally_of(part) }
-  prove every a: Part {
-    every b: Part { @separates(a, b) == other.separates(a, b) }
-  } by {
-    cases groups.any(group => group.parts.has(a))
-  }
 }

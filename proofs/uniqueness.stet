@@ -177,12 +177,10 @@ pub proof fn Evidence.leads_agree(
     @lead_is_shared(other, lead, their_parts[..at], their_parts[..at + 1], before)
   }
 
-  prove @are_leads(theirs, before)
   size = min(ours.leads.size, theirs.leads.size)
   @first_leads_agree(ours, theirs, size, before)
   @no_lead_is_extra(ours, theirs, before)
   @no_lead_is_extra(theirs, ours, before)
-  prove ours.leads == theirs.leads
 }
 
 proof fn Evidence.lead_is_shared(
@@ -218,7 +216,6 @@ proof fn Evidence.no_lead_is_extra(
     named = first_parts(theirs.leads)
     prove first_parts(ours.leads) == named[..size]
     prove @is_lead(theirs.leads[size], named[..size], named[..size + 1], before)
-    prove @failures_left_with(named[..size], theirs.leads[size].groups[0].parts[0]) > 0
   }
 }
 
@@ -243,10 +240,7 @@ proof fn Evidence.first_leads_agree(
     @first_leads_agree(ours, theirs, at, before)
     (our_parts, their_parts) = (first_parts(ours.leads), first_parts(theirs.leads))
     prove our_parts[..at] == their_parts[..at]
-    prove @is_lead(ours.leads[at], our_parts[..at], our_parts[..at + 1], before)
-    prove @is_lead(theirs.leads[at], their_parts[..at], their_parts[..at + 1], before)
     @same_top(ours.leads[at].groups[0], theirs.leads[at].groups[0], our_parts[..at], before)
-    prove our_parts[..at + 1] == their_parts[..at + 1]
     @same_lead(ours.leads[at], theirs.leads[at], our_parts[..at], our_parts[..at + 1], before)
   }
 }
@@ -263,8 +257,6 @@ proof fn Evidence.same_top(
   require @is_top(a, named, before), @is_top(b, named, before)
   claim a.parts[0] == b.parts[0] and a.tally == b.tally
 
-  prove @is_tally_without(named, a.parts[0], a.tally)
-    and @is_tally_without(named, b.parts[0], b.tally)
   prove @histories.has(a.parts[0]) and @histories.has(b.parts[0])
 
   tally.scores_are_ordered(a.tally, b.tally, a.tally)
@@ -287,12 +279,11 @@ proof fn Evidence.same_lead(
   claim a == b
 
   prove every group in a.groups { b.groups.has(group) } by {
-    prove group.parts.has(group.parts[0])
     @covering_has(named, b.groups, group, before)
   }
 
+  // The prover can find this direction itself, but the argument needs both.
   prove every group in b.groups { a.groups.has(group) } by {
-    prove group.parts.has(group.parts[0])
     @covering_has(named, a.groups, group, before)
   }
 

@@ -9,9 +9,7 @@ proof fn Evidence.groups_share_what_is_left(self, named: [Part], a: Part, b: Par
   }
 
   if not @separates(a, b) {
-    prove every run in @failures.runs.entry_list() { run.key.has(a) == run.key.has(b) } by {
-      prove is_whole_groups(run.key, @histories)
-    }
+    prove every run in @failures.runs.entry_list() { run.key.has(a) == run.key.has(b) }
   }
 }
 
@@ -52,8 +50,6 @@ proof fn Evidence.sorting_ranks_without(
   require keeps_ties(groups, unsorted, (a, b) => a.tally.outscores(b.tally))
   claim @is_ranking_without(named, groups, before)
 
-  prove every at in 0..whole.size { groups.has(unsorted[at]) }
-  prove every group in groups { unsorted.has(group) }
   prove every j in 0..groups.size {
     every i in 0..j { ranks_above(groups[i], groups[j], before) }
   } by {
