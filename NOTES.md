@@ -1,10 +1,13 @@
 # Notes
 
 ## Open questions
-- **Is it acceptable that kept failures are saved in the `groups` list, after a divider?** A field of
-  their own would read better. But bytes name every field, so it would change the saved form of
-  evidence that keeps none, and older builds would refuse that. Writing the bytes by hand avoids it,
-  but then `stet add` reports the package as not proved. README.md shows the form.
+- **What should renaming do if the rule gives two parts the same name?** The ticket doesn't say. If
+  they were in the same runs, they become one part, with the counts that each had. If some run
+  separates them, it's refused. Passes aren't kept, so in general nothing tells how many runs had both,
+  or which group the joined part is in, and a guess would break rules 2 and 3. It's refused even where
+  the counts happen to settle that, so that there's one plain test. So **workers' batches have to be
+  renamed before they're merged.** If only the merged evidence is left, it would take a new call in
+  which the user vouches that no run had both parts, and says what to do about the groups.
 
 ## Rules that must always hold
 1. I get the same ranking however my runs are ordered, split into batches or merged.
@@ -22,6 +25,8 @@
 11. With failures kept, what's left and the leads are the same however my runs are ordered, batched,
     merged or saved.
 12. What's left and the leads never guess. They're refused exactly when some failed run wasn't kept.
+13. Renaming never changes the evidence that I started from.
+14. I can record into, merge, save and load renamed evidence like any other.
 
 ## Other rules
 - A part that was in no run isn't ranked.
@@ -32,6 +37,8 @@
   can depend on the order that the parts arrived in.
 - If the key is bad and some failures weren't kept too, the refusal is for the failures.
 - Evidence that keeps no failures still gives what's left and the leads until one of its runs fails.
+- If a rule for renaming has several clashes, which one is named can depend on the order that the
+  parts arrived in.
 - `outscores` on a `Tally` takes both tallies to be from the same evidence, since a tally doesn't know
   the total. To compare across evidence, use their groups.
 - Saved evidence lists parts and kept failures in the order that they arrived, so the same runs in
