@@ -146,6 +146,17 @@ pub fn Failures.add_all<Part: Key + Copy + Owned, V>(
   }
 }
 
+// Returns the same failures, with each part under its new name. `known` has all the new names.
+pub fn Failures.renamed<Part: Key + Copy + Owned, Name: Key + Copy + Owned, V>(
+  self,
+  rule: pure fn(Part) -> Name,
+  known: Map<Name, V>,
+) -> Failures<Name> {
+  var renamed = Failures<Name>.new()
+  for parts, times in @runs { renamed.add(parts.map(rule), times, known) }
+  renamed
+}
+
 // How many failed runs there are in all, and how many of them involved each part.
 pub type Counts<Part: Key> { pub readonly all: Count, by_part: Map<Part, Count> }
 

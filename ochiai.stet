@@ -4,7 +4,8 @@ pub module
 
 must only panic explicitly
 
-part leads, leads_rules, ranking, ranking_rules, saving, saving_rules, whats_left, whats_left_rules
+part leads, leads_rules, ranking, ranking_rules, renaming, saving, saving_rules
+part whats_left, whats_left_rules
 part proofs/keeping
 part proofs/leads
 part proofs/ranking

@@ -22,11 +22,11 @@ pub fn evidence_b() -> Evidence<Text> {
 }
 
 // Writes each group as its parts, its failed/passed runs, all the failures and its score.
-pub fn shown(ranking: List<Group<Text>>?) -> List<Text> {
+pub fn shown<Part: Shown>(ranking: List<Group<Part>>?) -> List<Text> {
   groups = ranking else return ["no ranking"]
   groups.map(group => {
     counts = "{group.tally.failed}/{group.tally.passed} of {group.all_failures}"
-    "{group.parts.join(" ")}: {counts}, {group.score().to_fixed(2)}"
+    "{group.parts.map(part => "{part}").join(" ")}: {counts}, {group.score().to_fixed(2)}"
   })
 }
 

@@ -1,0 +1,145 @@
+import bytes
+import json
+import ochiai { Evidence, FailuresNotKept, NameClash, Tally, TooManyRuns }
+import ./cases { evidence_a, shown, shown_leads }
+
+fn without_folder(path: Text) -> Text { path.cut('/').1 else path }
+
+fn first_worker() -> Evidence<Text> {
+  var batch = Evidence<Text>.new(keeps_failures: true)
+  batch.record(["w1/parse", "w1/cache"], :failed, times: 2)
+  batch.record(["w1/parse"], :passed)
+  batch
+}
+
+fn second_worker() -> Evidence<Text> {
+  var batch = Evidence<Text>.new(keeps_failures: true)
+  batch.record(["w2/parse", "w2/cache"], :failed)
+  batch.record(["w2/parse", "w2/render"], :passed, times: 3)
+  batch
+}
+
+test "workers' batches add up once each has dropped its folder" {
+  first = first_worker()
+  var evidence = first.renamed(without_folder)
+  evidence.merge(second_worker().renamed(without_folder))
+
+  expect shown(evidence.ranking())
+    == ["cache: 3/0 of 3, 1.00", "parse: 3/4 of 3, 0.65", "render: 0/3 of 3, 0.00"]
+  expect shown_leads(evidence.leads()) == ["cache: 3/0, 1.00", "0 unexplained"]
+  expect shown(first.ranking()) == ["w1/cache: 2/0 of 2, 1.00", "w1/parse: 2/1 of 2, 0.82"]
+}
+
+test "a line can move to another's old number, and an old number means nothing" {
+  var lines = Evidence<Int>.new(keeps_failures: true)
+  lines.record([10, 11, 12], :failed, times: 2)
+  lines.record([10, 13], :passed, times: 2)
+
+  moved = lines.renamed(line => if line > 10 { line + 1 } else { line })
+  expect shown(moved.ranking())
+    == ["12 13: 2/0 of 2, 1.00", "10: 2/2 of 2, 0.71", "14: 0/2 of 2, 0.00"]
+  expect moved.tally_of(11) == Tally {}
+}
+
+test "ties and groups follow the order of the new names" {
+  var evidence = Evidence<Text>.new(keeps_failures: true)
+  evidence.record(["a"], :failed)
+  evidence.record(["b"], :failed)
+  evidence.record(["c", "d"], :passed)
+
+  changes = Map<Text, Text>.of_pairs([("a", "z"), ("c", "y")])
+  renamed = evidence.renamed(name => changes.get(name) else name)
+  expect shown(renamed.ranking())
+    == ["b: 1/0 of 2, 0.71", "z: 1/0 of 2, 0.71", "d y: 0/1 of 2, 0.00"]
+  expect shown_leads(renamed.leads()) == ["b: 1/0, 0.71", "z: 1/0, 1.00", "0 unexplained"]
+}
+
+test "the new parts can be of another type, and the rule only sees parts that were in a run" {
+  var evidence = Evidence<Text>.new(keeps_failures: true)
+  evidence.record(["9", "10"], :failed)
+  evidence.record(["never ran"], :failed, times: 0)
+  expect shown(evidence.ranking()) == ["10 9: 1/0 of 1, 1.00"]
+
+  numbers: Evidence<Int> = evidence.renamed(name => name.to_int() else panic("it's a number"))
+  expect shown(numbers.ranking()) == ["9 10: 1/0 of 1, 1.00"]
+}
+
+test "kept failures follow the new names, through saving and further runs" {
+  renamed = evidence_a().renamed(name => name.upper_ascii())
+  var evidence = each(
+    renamed,
+    json.decode<Evidence<Text>>(json.encode(renamed)),
+    bytes.try_decode<Evidence<Text>>(bytes.encode(renamed)) else panic("it was just written"),
+  )
+
+  expect shown_leads(evidence.leads()) == ["CACHE: 6/0, 0.87", "FONT: 2/0, 1.00", "0 unexplained"]
+  expect shown(evidence.ranking_without(["CACHE"]))[0] == "FONT: 2/0 of 2, 1.00"
+  expect shown(evidence.ranking_without(["cache"]))[0] == "CACHE: 6/0 of 8, 0.87"
+
+  evidence.record(["CACHE", "MAIN", "PARSE"], :failed)
+  expect shown_leads(evidence.leads()) == ["CACHE: 7/0, 0.88", "FONT: 2/0, 1.00", "0 unexplained"]
+  expect json.encode(evidence).ends_with(
+    `{"parts":[],"tally":{"failed":0,"passed":0}},`  // None weren't kept.
+      + `{"parts":["MAIN","PARSE","CACHE"],"tally":{"failed":7,"passed":0}},`
+      + `{"parts":["MAIN","RENDER","FONT"],"tally":{"failed":2,"passed":0}}]}`
+  )
+}
+
+test "the kind stays the same, and so do the failures that weren't kept" {
+  var plain = Evidence<Text>.new(), keeping = Evidence<Text>.new(keeps_failures: true)
+  plain.record(["a"], :failed, times: 3)
+  keeping.merge(plain)
+
+  keeps_failures = each(false, true)
+  renamed = (if keeps_failures { keeping } else { plain }).renamed(_ => Text("b"))
+  expect shown(renamed.ranking()) == ["b: 3/0 of 3, 1.00"]
+  expect renamed.keeps_failures == keeps_failures
+  expect renamed.leads() fails FailuresNotKept { count: 3 }
+}
+
+test "full evidence is renamed exactly, and stays full" {
+  most = Int.max_value() - 2
+  var evidence = Evidence<Text>.new(keeps_failures: true)
+  evidence.record(["a"], :failed, times: most)
+  evidence.record([], :failed, times: 2)
+
+  var renamed = evidence.renamed(_ => Text("b"))
+  expect shown_leads(renamed.leads()) == ["b: {most}/0, 1.00", "2 unexplained"]
+  expect renamed.record(["b"], each(:passed, :failed)) fails TooManyRuns {}
+}
+
+test "evidence with no runs is renamed to evidence with no runs" {
+  renamed = Evidence<Text>.new(keeps_failures: true).renamed(without_folder)
+  expect renamed.total == Tally {} and renamed.ranking() is none
+}
+
+test "parts that were in the same runs can share a name, and each run counts once for it" {
+  var evidence = Evidence<Text>.new(keeps_failures: true)
+  evidence.record(["old/cache", "parse", "new/cache"], :failed, times: 2)
+  evidence.record(["parse"], :passed)
+
+  renamed = evidence.renamed(without_folder)
+  expect shown(renamed.ranking()) == ["cache: 2/0 of 2, 1.00", "parse: 2/1 of 2, 0.82"]
+  expect shown_leads(renamed.leads()) == ["cache: 2/0, 1.00", "0 unexplained"]
+}
+
+test "parts that a run separates can't share a name, so batches are renamed before they're merged" {
+  var merged = first_worker()
+  merged.merge(second_worker())
+  expect merged.renamed(without_folder) fails NameClash { a: "w1/parse", b: "w2/parse" }
+  expect "{NameClash { a: 1, b: 2 }}"
+    == "the rule gives one name to two parts that weren't in the same runs"
+}
+
+// Joining a and b should give 2 passes in the first, and 3 in the second.
+test "a clash is refused because different runs can leave the same evidence" {
+  var overlapping = Evidence<Text>.new(true), apart = Evidence<Text>.new(true)
+  overlapping.record(["a", "b"], :passed)
+  overlapping.record(["a"], :passed)
+  overlapping.record([], :passed)
+  apart.record(["a"], :passed, times: 2)
+  apart.record(["b"], :passed)
+
+  expect json.encode(overlapping) == json.encode(apart)
+  expect each(overlapping, apart).renamed(_ => 0) fails NameClash { a: "a", b: "b" }
+}
