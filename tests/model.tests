@@ -34,6 +34,19 @@ pub fn separates(runs: [Run], a: Part, b: Part) -> Bool {
   runs.any(run => run.times > 0 and run.parts.has(a) != run.parts.has(b))
 }
 
+// Returns the runs as they'd have been recorded under the new names.
+pub fn renamed(runs: [Run], rule: pure fn(Part) -> Part) -> List<Run> {
+  runs.map(run => Run { ..run, parts: run.parts.map(rule) })
+}
+
+// True if both parts were in a run, and the rule gives them one name though some run separates
+// them.
+pub fn is_clash(runs: [Run], rule: pure fn(Part) -> Part, a: Part, b: Part) -> Bool {
+  [a, b].all(part => tally_of(runs, part) != Tally {})
+    and rule(a) == rule(b)
+    and separates(runs, a, b)
+}
+
 // `order` has all the parts, in the user's order.
 pub fn ranking(runs: [Run], order: [Part] = all_parts) -> List<Group<Part>>? {
   all_failures = total(runs).failed

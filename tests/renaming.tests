@@ -1,7 +1,9 @@
 import bytes
 import json
 import ochiai { Evidence, FailuresNotKept, NameClash, Tally, TooManyRuns }
+import random
 import ./cases { evidence_a, shown, shown_leads }
+import ./model { Part, Run, SmallRun, all_parts, evidence_of }
 
 fn without_folder(path: Text) -> Text { path.cut('/').1 else path }
 
@@ -142,4 +144,80 @@ test "a clash is refused because different runs can leave the same evidence" {
 
   expect json.encode(overlapping) == json.encode(apart)
   expect each(overlapping, apart).renamed(_ => 0) fails NameClash { a: "a", b: "b" }
+}
+
+fn expect_evidence_of(runs: [Run], evidence: Evidence<Part>) {
+  expect evidence.total == model.total(runs) and evidence.ranking() == model.ranking(runs)
+  for a in all_parts {
+    expect evidence.tally_of(a) == model.tally_of(runs, a)
+    for b in all_parts {
+      expect evidence.separates(a, b) == model.separates(runs, a, b)
+    }
+  }
+
+  if not evidence.keeps_failures {
+    expect evidence.failures_not_kept() == evidence.total.failed
+    return
+  }
+
+  expect evidence.leads() == model.leads(runs)
+  for part in all_parts {
+    expect evidence.ranking_without([part]) == model.ranking_without(runs, [part])
+  }
+}
+
+// Renames evidence of these runs, and then uses it like any other, with some `later` runs.
+fn expect_model(runs: [Run], keeps_failures: Bool, names: [Part], later: [Run]) {
+  original = evidence_of(runs, keeps_failures)
+  var renamed = original.renamed(part => names[part]) catch clash {
+    expect model.is_clash(runs, part => names[part], clash.a, clash.b)
+    return
+  }
+
+  expected = model.renamed(runs, part => names[part])
+  for a in all_parts {
+    for b in all_parts { expect not model.is_clash(runs, part => names[part], a, b) }
+  }
+
+  expect renamed.keeps_failures == keeps_failures
+  expect_evidence_of(expected, renamed)
+  expect_evidence_of(expected, json.decode<Evidence<Part>>(json.encode(renamed)))
+
+  var receiver = evidence_of(later, keeps_failures)
+  receiver.merge(renamed)
+  expect_evidence_of(later + expected, receiver)
+
+  for run in later { renamed.record(run.parts, run.outcome, run.times) }
+  expect_evidence_of(expected + later, renamed)
+
+  renamed.merge(original)
+  expect_evidence_of(expected + later + runs, renamed)
+  expect_evidence_of(runs, original)
+}
+
+test "shuffling the names agrees with the model" (
+  runs: List<SmallRun>,
+  keeps_failures: Bool,
+  later: List<SmallRun>,
+  seed: u64,
+) {
+  var rng = random.new(seed), names = copy all_parts
+  rng.shuffle(edit names)
+  expect_model(runs, keeps_failures, names, later)
+}
+
+// There are few runs, so that parts which share a name are often in one group, or in no run.
+test "rules that repeat a name agree with the model" (keeps_failures: Bool, seed: u64) {
+  var rng = random.new(seed), names = copy all_parts
+  rng.shuffle(edit names)
+  for _ in 0..2 { names[rng.below(6)] = all_parts[rng.below(6)] }
+  runs = List.filled_by(4, _ => Run {
+    parts: all_parts.filter(_ => rng.below(2) == 0),
+    outcome: if rng.below(3) == 0 { :passed } else { :failed },
+    times: rng.below(3),
+  })
+
+  for size in 1..=runs.size {
+    expect_model(runs[..size], keeps_failures, names, runs[size..])
+  }
 }
