@@ -64,6 +64,58 @@ pub spec fn Failures.is_sum_of(self, a: Failures<Part>, b: Failures<Part>) -> Bo
     }
 }
 
+// True if one of these parts is given this name.
+pub spec fn has_name<Part: Key, Name: Key>(
+  parts: [Part],
+  names: Map<Part, Name>,
+  name: Name,
+) -> Bool {
+  any part in parts { names.get(part) == name }
+}
+
+pub spec fn are_names_of<Part: Key, Name: Key>(
+  run: [Name],
+  parts: [Part],
+  names: Map<Part, Name>,
+) -> Bool {
+  every name: Name { run.has(name) == has_name(parts, names, name) }
+}
+
+// Like `is_left`, where `named` has new names.
+pub spec fn is_left_as<Part: Key, Name: Key>(
+  parts: [Part],
+  names: Map<Part, Name>,
+  named: [Name],
+) -> Bool {
+  every name in named { not has_name(parts, names, name) }
+}
+
+// True if these failures have the counts that those runs would under the new names.
+pub spec fn Failures.are_renamed<Part: Key + Copy + Owned, Old: Key>(
+  self,
+  runs: [MapEntry<List<Old>, Count>],
+  names: Map<Old, Part>,
+) -> Bool {
+  (every name: Part {
+    @count_with(name) == runs.sum(run => if has_name(run.key, names, name) { run.value } else { 0 })
+  })
+    and (every named: List<Part> {
+      @left(named) == runs.sum(run => if is_left_as(run.key, names, named) { run.value } else { 0 })
+    })
+    and every named: List<Part> {
+      every name: Part {
+        @left_with(named, name)
+          == runs.sum(
+            run => if is_left_as(run.key, names, named) and has_name(run.key, names, name) {
+              run.value
+            } else {
+              0
+            }
+          )
+      }
+    }
+}
+
 spec fn count_with<Part: Key>(runs: [MapEntry<List<Part>, Count>], part: Part) -> Int {
   runs.sum(run => if run.key.has(part) { run.value } else { 0 })
 }
@@ -149,12 +201,41 @@ pub fn Failures.add_all<Part: Key + Copy + Owned, V>(
 // Returns the same failures, with each part under its new name. `known` has all the new names.
 pub fn Failures.renamed<Part: Key + Copy + Owned, Name: Key + Copy + Owned, V>(
   self,
-  rule: pure fn(Part) -> Name,
+  names: Map<Part, Name>,
   known: Map<Name, V>,
 ) -> Failures<Name> {
+  proved require every parts, _ in @runs {
+    every part in parts { names.get(part) is some(name) and known.has(name) }
+  }
+
+  claim never panics
+  claim result.count == @count and result.are_renamed(@runs.entry_list(), names)
+  claim every run, _ in result.runs {
+    any parts, _ in @runs { are_names_of(run, parts, names) }
+  }
+
   var renamed = Failures<Name>.new()
-  for parts, times in @runs { renamed.add(parts.map(rule), times, known) }
+  for parts, times in @runs {
+    invariant renamed.count == @before(_rest.size()).sum(run => run.value)
+    invariant renamed.are_renamed(@before(_rest.size()), names)
+    invariant every run, _ in renamed.runs {
+      any earlier, _ in @runs { are_names_of(run, earlier, names) }
+    }
+
+    renamed.add(names_of(parts, names), times, known)
+  }
+
   renamed
+}
+
+fn names_of<Part: Key, Name: Key + Copy + Owned>(
+  parts: [Part],
+  names: Map<Part, Name>,
+) -> List<Name> {
+  proved require every part in parts { names.has(part) }
+  claim are_names_of(result, parts, names)
+
+  parts.map(part => names.get(part) else panic("a run's parts have names"))
 }
 
 // How many failed runs there are in all, and how many of them involved each part.

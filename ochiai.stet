@@ -4,17 +4,20 @@ pub module
 
 must only panic explicitly
 
-part leads, leads_rules, ranking, ranking_rules, renaming, saving, saving_rules
-part whats_left, whats_left_rules
+part leads, leads_rules, ranking, ranking_rules, renaming, renaming_rules
+part saving, saving_rules, whats_left, whats_left_rules
 part proofs/keeping
 part proofs/leads
 part proofs/ranking
+part proofs/renaming
 part proofs/saving
 part proofs/uniqueness
 part proofs/whats_left
 
 import ./explaining
-import ./failures { Counts, Failures, has_no_repeats, has_same_parts, is_left }
+import ./failures {
+  Counts, Failures, are_names_of, has_name, has_no_repeats, has_same_parts, is_left,
+}
 import ./labels { Label, Relabeling, unseen }
 import ./tally { is_sum }
 

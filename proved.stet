@@ -452,6 +452,13 @@ pub fn each_failure_is_counted_once(evidence: Evidence<Int>, runs: [Run]) -> Lea
   answer
 }
 
+// Renames by a Map. Evidence has only so many parts, so any rule does the same as some Map.
+pub fn rename_batch(batch: Evidence<Int>, names: Map<Int, Int>) -> Evidence<Int> {
+  claim never panics
+
+  batch.renamed(part => names.get(part) else 0)
+}
+
 // Generic code is proved only for the types and keys that something calls it with.
 pub fn rank_names(evidence: Evidence<Text>) -> List<Group<Text>>? { evidence.ranking() }
 
@@ -467,4 +474,16 @@ pub fn lead_to_names(evidence: Evidence<Text>) -> Leads<Text> { evidence.leads()
 
 pub fn send_names(batch: Evidence<Text>, as_json: Bool) -> Evidence<Text>? {
   if as_json { via_json(batch) } else { via_bytes(batch) }
+}
+
+pub fn rename_names(evidence: Evidence<Text>, names: Map<Text, Text>) -> Evidence<Text> {
+  claim never panics
+
+  evidence.renamed(name => names.get(name) else name)
+}
+
+pub fn number_names(evidence: Evidence<Text>, numbers: Map<Text, Int>) -> Evidence<Int> {
+  claim never panics
+
+  evidence.renamed(name => numbers.get(name) else 0)
 }

@@ -1,0 +1,97 @@
+// Lemmas for the claims in renaming.stet.
+
+part of ochiai
+
+// True if `renamed` has each of these histories under its part's new name, and no others.
+spec fn are_moved<Part: Key, Name: Key>(
+  histories: Map<Part, History>,
+  renamed: Map<Name, History>,
+  names: Map<Part, Name>,
+) -> Bool {
+  (every part: Part { names.has(part) == histories.has(part) })
+    and (every part, name in names { renamed.get(name) == histories.get(part) })
+    and every name, _ in renamed {
+      any _, given in names { given == name }
+    }
+}
+
+proof fn Evidence.failure_is_whole(self, parts: List<Part>) {
+  require @failures.runs.has(parts)
+  claim is_whole_groups(parts, @histories)
+}
+
+proof fn Evidence.renaming_keeps_counts<Part: Key + Copy + Owned, Name: Key + Copy + Owned>(
+  self,
+  names: Map<Part, Name>,
+  histories: Map<Name, History>,
+  kept: Failures<Name>,
+) {
+  require are_moved(@histories, histories, names)
+  require kept.count == @failures.count, kept.are_renamed(@failures.runs.entry_list(), names)
+  claim are_counted_in(kept, @total, histories)
+
+  // A failure has whole groups, and parts that share a name are in one. So if it has a part's new
+  // name, it had that very part.
+  prove every part, name in names { kept.count_with(name) == @failures.count_with(part) } by {
+    prove every run in @failures.runs.entry_list() {
+      has_name(run.key, names, name) == run.key.has(part)
+    } by {
+      @failure_is_whole(run.key)
+    }
+
+    sum_same(
+      @failures.runs.entry_list(),
+      run => if has_name(run.key, names, name) { run.value } else { 0 },
+      run => if run.key.has(part) { run.value } else { 0 },
+    )
+  }
+
+  prove every name: Name { histories.has(name) or kept.count_with(name) == 0 } by {
+    if not histories.has(name) {
+      prove every run in @failures.runs.entry_list() { not has_name(run.key, names, name) }
+    }
+  }
+}
+
+proof fn Evidence.renaming_keeps_groups_whole<Part: Key + Copy + Owned, Name: Key + Copy + Owned>(
+  self,
+  names: Map<Part, Name>,
+  histories: Map<Name, History>,
+  kept: Failures<Name>,
+) {
+  require are_moved(@histories, histories, names)
+  require every run, _ in kept.runs {
+    any parts, _ in @failures.runs { are_names_of(run, parts, names) }
+  }
+
+  claim have_whole_groups(kept, histories)
+
+  prove every run, _ in kept.runs {
+    every parts, _ in @failures.runs {
+      if are_names_of(run, parts, names) { is_whole_groups(run, histories) }
+    }
+  } by {
+    if are_names_of(run, parts, names) {
+      @failure_is_whole(parts)
+      renamed_run_is_whole(run, parts, @histories, histories, names)
+    }
+  }
+}
+
+proof fn renamed_run_is_whole<Part: Key + Copy + Owned, Name: Key + Copy + Owned>(
+  run: [Name],
+  parts: [Part],
+  histories: Map<Part, History>,
+  renamed: Map<Name, History>,
+  names: Map<Part, Name>,
+) {
+  require are_moved(histories, renamed, names), is_whole_groups(parts, histories)
+  require are_names_of(run, parts, names), every _, history in histories { history.label != unseen }
+  claim is_whole_groups(run, renamed)
+
+  prove every part in parts {
+    every other, name in names {
+      if label_in(renamed, name) == label_in(histories, part) { parts.has(other) and run.has(name) }
+    }
+  }
+}
