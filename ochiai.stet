@@ -16,7 +16,7 @@ part proofs/whats_left
 
 import ./explaining
 import ./failures {
-  Counts, Failures, are_names_of, has_name, has_no_repeats, has_same_parts, is_left,
+  Counts, Failures, are_names_of, has_name, has_no_repeats, has_same_parts, is_left, is_left_as,
 }
 import ./labels { Label, Relabeling, unseen }
 import ./tally { is_sum }

@@ -1,9 +1,14 @@
 // The package's laws, stated about the runs themselves, which the package doesn't keep. This file
 // is only here for its proofs, and users can't import it.
+
+part proofs/renaming_runs
+
 import bytes { Bytes }
 import json { Json }
 import ./failures { is_left }
-import ./ochiai { Evidence, FailuresNotKept, Group, Leads, Outcome, SavedEvidence, TooManyRuns }
+import ./ochiai {
+  Evidence, FailuresNotKept, Group, Leads, NameClash, Outcome, SavedEvidence, TooManyRuns,
+}
 import ./tally
 
 pub data Run { parts: List<Int>, outcome: Outcome }
@@ -452,11 +457,75 @@ pub fn each_failure_is_counted_once(evidence: Evidence<Int>, runs: [Run]) -> Lea
   answer
 }
 
-// Renames by a Map. Evidence has only so many parts, so any rule does the same as some Map.
-pub fn rename_batch(batch: Evidence<Int>, names: Map<Int, Int>) -> Evidence<Int> {
-  claim never panics
+// Evidence has only so many parts, so any rule for renaming does the same as some Map.
+spec fn name_of(part: Int, names: Map<Int, Int>) -> Int { names.get(part) else 0 }
 
-  batch.renamed(part => names.get(part) else 0)
+// The run as it would have been recorded under the new names.
+spec fn Run.renamed(self, names: Map<Int, Int>) -> Run {
+  Run { parts: @parts.map(part => name_of(part, names)), outcome: @outcome }
+}
+
+// True if both parts were in a run and get one name, though some run had one without the other.
+spec fn is_clash(runs: [Run], names: Map<Int, Int>, a: Int, b: Int) -> Bool {
+  runs.any(run => run.parts.has(a))
+    and runs.any(run => run.parts.has(b))
+    and name_of(a, names) == name_of(b, names)
+    and runs.any(run => run.parts.has(a) != run.parts.has(b))
+}
+
+// Renamed evidence is that of the same runs under the new names, so the other laws here cover it.
+pub fn rename_batch(batch: Evidence<Int>, runs: [Run], names: Map<Int, Int>) -> Evidence<Int>
+    fails NameClash<Int> {
+  proved require describes(batch, runs)
+  claim never panics
+  claim if fails {
+    fails NameClash(clash) and is_clash(runs, names, clash.a, clash.b)
+  }
+
+  claim if succeeds {
+    every a: Int {
+      every b: Int { not is_clash(runs, names, a, b) }
+    }
+  }
+
+  claim if succeeds {
+    describes(result, runs.map(run => run.renamed(names)))
+      and result.keeps_failures == batch.keeps_failures
+      and result.failures_not_kept() == batch.failures_not_kept()
+  }
+
+  prove every part: Int {
+    (batch.tally_of(part).runs() > 0) == runs.any(run => run.parts.has(part))
+  } by {
+    was_in_a_run(batch, runs, part)
+  }
+
+  renamed = batch.renamed(part => names.get(part) else 0)
+  proof renaming_describes(batch, renamed, runs, names)
+  renamed
+}
+
+// Kept failures follow the new names, so what's left and the leads do too.
+pub fn rename_and_keep(batch: Evidence<Int>, runs: [Run], names: Map<Int, Int>) -> Evidence<Int>
+    fails NameClash<Int> {
+  proved require describes(batch, runs), keeps(batch, runs)
+  claim if succeeds { keeps(result, runs.map(run => run.renamed(names))) }
+
+  renamed = batch.renamed(part => names.get(part) else 0)
+  prove any given: Map<Int, Int> {
+    batch.is_renamed_as(renamed, given) and follows(given, names, batch)
+  }
+
+  prove every given: Map<Int, Int> {
+    if batch.is_renamed_as(renamed, given) and follows(given, names, batch) {
+      has_moved_failures(batch, renamed, names)
+    }
+  } by {
+    failures_have_moved(batch, renamed, names, given)
+  }
+
+  proof renaming_keeps(batch, renamed, runs, names)
+  renamed
 }
 
 // Generic code is proved only for the types and keys that something calls it with.

@@ -72,6 +72,7 @@ fn Evidence.renamed_to<Part: Key + Copy + Owned, Name: Key + Copy + Owned>(
   failures = @failures.renamed(names, histories)
   proof @renaming_keeps_counts(names, histories, failures)
   proof @renaming_keeps_groups_whole(names, histories, failures)
+  proof @renaming_keeps_what_is_left(names, histories, failures)
   Evidence {
     total: @total,
     keeps_failures: @keeps_failures,

@@ -23,7 +23,7 @@ spec fn Evidence.has_no_clash<Part: Key + Copy + Owned, Name: Key>(
 }
 
 // True if `renamed` says of each new name what this says of its part, and knows no other names.
-spec fn Evidence.is_renamed_as<Part: Key + Copy + Owned, Name: Key + Copy + Owned>(
+pub spec fn Evidence.is_renamed_as<Part: Key + Copy + Owned, Name: Key + Copy + Owned>(
   self,
   renamed: Evidence<Name>,
   names: Map<Part, Name>,
@@ -38,5 +38,34 @@ spec fn Evidence.is_renamed_as<Part: Key + Copy + Owned, Name: Key + Copy + Owne
     and (every name: Name {
       renamed.tally_of(name) == Tally {} or any _, given in names { given == name }
     })
-    and renamed.failures.are_renamed(@failures.runs.entry_list(), names)
+    and @leaves_the_same_as(renamed.failures, names)
+}
+
+// True if naming some new names sets aside just what naming parts that have those names did.
+spec fn Evidence.leaves_the_same_as<Part: Key + Copy + Owned, Name: Key + Copy + Owned>(
+  self,
+  kept: Failures<Name>,
+  names: Map<Part, Name>,
+) -> Bool {
+  every named: List<Name> {
+    every parts: List<Part> {
+      if stand_for(parts, named, names) {
+        kept.left(named) == @failures_left(parts) and every part, name in names {
+          kept.left_with(named, name) == @failures_left_with(parts, part)
+        }
+      }
+    }
+  }
+}
+
+// True if these parts have just the names in `named`, apart from any that no part has.
+pub spec fn stand_for<Part: Key, Name: Key>(
+  parts: [Part],
+  named: [Name],
+  names: Map<Part, Name>,
+) -> Bool {
+  (every part in parts { names.get(part) is some(name) and named.has(name) })
+    and every _, name in names {
+      if named.has(name) { has_name(parts, names, name) }
+    }
 }

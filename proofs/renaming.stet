@@ -20,6 +20,23 @@ proof fn Evidence.failure_is_whole(self, parts: List<Part>) {
   claim is_whole_groups(parts, @histories)
 }
 
+// A failure has whole groups, and parts that share a name are in one. So if it has a part's new
+// name, it had that very part.
+proof fn Evidence.name_stands_for_part<Part: Key + Copy + Owned, Name: Key + Copy + Owned>(
+  self,
+  names: Map<Part, Name>,
+  histories: Map<Name, History>,
+  part: Part,
+  name: Name,
+) {
+  require are_moved(@histories, histories, names), names.get(part) == name
+  claim every run in @failures.runs.entry_list() {
+    has_name(run.key, names, name) == run.key.has(part)
+  } by {
+    @failure_is_whole(run.key)
+  }
+}
+
 proof fn Evidence.renaming_keeps_counts<Part: Key + Copy + Owned, Name: Key + Copy + Owned>(
   self,
   names: Map<Part, Name>,
@@ -30,15 +47,8 @@ proof fn Evidence.renaming_keeps_counts<Part: Key + Copy + Owned, Name: Key + Co
   require kept.count == @failures.count, kept.are_renamed(@failures.runs.entry_list(), names)
   claim are_counted_in(kept, @total, histories)
 
-  // A failure has whole groups, and parts that share a name are in one. So if it has a part's new
-  // name, it had that very part.
   prove every part, name in names { kept.count_with(name) == @failures.count_with(part) } by {
-    prove every run in @failures.runs.entry_list() {
-      has_name(run.key, names, name) == run.key.has(part)
-    } by {
-      @failure_is_whole(run.key)
-    }
-
+    @name_stands_for_part(names, histories, part, name)
     sum_same(
       @failures.runs.entry_list(),
       run => if has_name(run.key, names, name) { run.value } else { 0 },
@@ -93,5 +103,67 @@ proof fn renamed_run_is_whole<Part: Key + Copy + Owned, Name: Key + Copy + Owned
     every other, name in names {
       if label_in(renamed, name) == label_in(histories, part) { parts.has(other) and run.has(name) }
     }
+  }
+}
+
+proof fn Evidence.renaming_keeps_what_is_left<Part: Key + Copy + Owned, Name: Key + Copy + Owned>(
+  self,
+  names: Map<Part, Name>,
+  histories: Map<Name, History>,
+  kept: Failures<Name>,
+) {
+  require are_moved(@histories, histories, names)
+  require kept.are_renamed(@failures.runs.entry_list(), names)
+  claim @leaves_the_same_as(kept, names)
+
+  runs = @failures.runs.entry_list()
+  prove every named: List<Name> {
+    every parts: List<Part> {
+      if stand_for(parts, named, names) {
+        kept.left(named) == @failures_left(parts) and every part, name in names {
+          kept.left_with(named, name) == @failures_left_with(parts, part)
+        }
+      }
+    }
+  } by {
+    if stand_for(parts, named, names) {
+      @same_runs_are_left(names, histories, named, parts)
+      sum_same(
+        runs,
+        run => if is_left_as(run.key, names, named) { run.value } else { 0 },
+        run => if is_left(run.key, parts) { run.value } else { 0 },
+      )
+      prove every part, name in names {
+        kept.left_with(named, name) == @failures_left_with(parts, part)
+      } by {
+        @name_stands_for_part(names, histories, part, name)
+        sum_same(
+          runs,
+          run => if is_left_as(run.key, names, named) and has_name(run.key, names, name) {
+            run.value
+          } else {
+            0
+          },
+          run => if is_left(run.key, parts) and run.key.has(part) { run.value } else { 0 },
+        )
+      }
+    }
+  }
+}
+
+proof fn Evidence.same_runs_are_left<Part: Key + Copy + Owned, Name: Key + Copy + Owned>(
+  self,
+  names: Map<Part, Name>,
+  histories: Map<Name, History>,
+  named: [Name],
+  parts: [Part],
+) {
+  require are_moved(@histories, histories, names)
+  require stand_for(parts, named, names)
+  claim every run in @failures.runs.entry_list() {
+    is_left_as(run.key, names, named) == is_left(run.key, parts)
+  } by {
+    @failure_is_whole(run.key)
+    prove every part, name in names { has_name(run.key, names, name) == run.key.has(part) }
   }
 }
