@@ -63,6 +63,39 @@ group of what's left, and so on, until no failure left involves any part.
 **A failure that's set aside may have had a second cause.** A fault that only ever failed along with
 `cache` would get no lead. So once you've mended what the leads point to, record the runs again.
 
+## New names
+
+`renamed` returns evidence with each part under the name that your rule gives it. Here each test worker
+puts its own folder in front of a file's name, so one fault would get a lead for each worker.
+
+```stet
+var first = Evidence<Text>.new(keeps_failures: true)
+first.record(["w1/parse", "w1/cache"], :failed, times: 2)
+first.record(["w1/parse"], :passed)
+
+var second = Evidence<Text>.new(keeps_failures: true)
+second.record(["w2/parse", "w2/cache"], :failed)
+second.record(["w2/parse", "w2/render"], :passed, times: 3)
+
+var evidence = Evidence<Text>.new(keeps_failures: true)
+for batch in [first, second] {
+  evidence.merge(batch.renamed(path => Text(path.cut('/').1 else path)))
+}
+
+ranking = evidence.ranking()  // cache, parse, render
+
+for lead in evidence.leads().leads {
+  Console.print("{lead.groups[0].parts.join(", ")} explains {lead.explains()} failures")
+}
+```
+```text
+cache explains 3 failures
+```
+
+**Rename each batch before you merge it.** Merged evidence doesn't say how many runs had both
+`w1/parse` and `w2/parse`, so giving them one name then fails with `NameClash`. Only parts that were in
+the same runs can be given one name, and they become one part.
+
 ## Calls
 
 | On an `Evidence<Part>` | What it does |
@@ -70,6 +103,7 @@ group of what's left, and so on, until no failure left involves any part.
 | `new(keeps_failures = false)` | Starts evidence with no runs. It stays that kind, which its field `keeps_failures` tells. |
 | `record(parts, outcome, times = 1)` | Adds a run that `:passed` or `:failed`, or `times` such runs. A part that's listed twice counts once. |
 | `merge(other)` | Adds all the runs of other evidence. Merging a batch twice counts it twice. |
+| `renamed(rule)` | Returns evidence of the same kind and runs, with the parts that the rule gives, which may be of another type. The rule is called once for each part that was in a run. It fails with `NameClash`, which has the old parts `a` and `b`, if it gives one name to two that some run separates. |
 | `ranking()` | Returns the groups, highest score first, or none if no run has failed. A group's parts are in `<` order, and groups that tie are in order of their first parts. |
 | `ranking_by(key)` | The same, with the parts ordered by a key, as in `flag => flag.name`. It fails with `AmbiguousOrder` if the key doesn't put two parts in order. |
 | `ranking_without(parts)` | The ranking with every failed run that involved any of these parts set aside, or none if no failure is left. Counts and scores are those of the runs left. The groups are those of the whole evidence, and all are listed. |
@@ -103,6 +137,8 @@ as they were at that step.
 - **Keeping failures** also takes a copy of the parts of each different failed run, but nothing for
   passes or repeats. With 200 failures among such runs, and nearly a million groups, what's left took
   0.6 s and the leads 1.6 s. 5,000 leads among 100,000 parts took 0.2 s (test/large_failures.stet).
+- **Renaming** takes time for each part, and for each kept failure's parts. With a million parts and
+  200 such failures, it took 0.8 to 1.2 s (test/large_renaming.stet).
 
 ### The saved form
 
@@ -154,9 +190,14 @@ that version, `stet check` asks you to vouch for this once, by accepting `Eviden
   out as above, add up to the total's failures, and have only whole groups. Each part's failures have
   to be its kept ones, plus at most those that weren't kept. Otherwise it loads with just the counts,
   groups and failures that it lists.
-- Ranking, what's left, leads, and converting to and from the saved form, never panic. Nor do `record`
-  and `merge`, unless they run out of labels (see below). The package's own indexes and arithmetic
-  never go out of range.
+- Renaming is refused exactly when the rule gives one name to two parts that were in runs, and that
+  some run separates. The refusal names such a pair. Otherwise the result has the counts, groups and
+  kept failures of the same runs recorded under the new names, so all of the above holds for it. Its
+  kind, and the number of failures that weren't kept, stay the same. The compiler ensures that the
+  original is only read.
+- Ranking, what's left, leads, and converting to and from the saved form, never panic. Nor does
+  renaming, unless the rule does, or `record` and `merge`, unless they run out of labels (see below).
+  The package's own indexes and arithmetic never go out of range.
 
 ### Where the proofs stop
 
@@ -164,7 +205,9 @@ that version, `stet check` asks you to vouch for this once, by accepting `Eviden
   proved.stet, are for parts that are Ints. The claims on each call, and on saving, are for Int and
   Text. `ranking_by` is proved for Int parts with any key that gives an Int or an `(Int, F64)`, and
   for Text with one key. `ranking_without_by` and `leads_by` are proved for Int parts with any key
-  that gives an Int.
+  that gives an Int. The laws about `renamed` are for any rule from Int to Int. Its own claims are also
+  proved from Text to Text or Int. That kept failures are those of the renamed runs is proved where all
+  the failures were kept.
 - **Saving.** The proof converts evidence to its saved form, writes that, reads it and converts it
   back. That `json.encode`, `json.decode` and the same calls for bytes take just those steps for an
   `Evidence` is only tested.
@@ -175,7 +218,7 @@ that version, `stet check` asks you to vouch for this once, by accepting `Eviden
 The tests compare the package with a plain model that keeps every run, for counts of every size,
 including near ties and runs that don't fit. Only tests cover:
 
-- other types of part, and other keys
+- other types of part, and other keys and rules
 - the float from `score()`: that it's within a few roundings of the formula, and never contradicts the
   exact order
 - that a saved batch is refused if it's cut short, or a count is missing, negative or too large

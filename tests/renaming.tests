@@ -32,6 +32,19 @@ test "workers' batches add up once each has dropped its folder" {
   expect shown(first.ranking()) == ["w1/cache: 2/0 of 2, 1.00", "w1/parse: 2/1 of 2, 0.82"]
 }
 
+test "README.md's example with two workers prints what it says" {
+  var evidence = Evidence<Text>.new(keeps_failures: true)
+  for batch in [first_worker(), second_worker()] {
+    evidence.merge(batch.renamed(path => Text(path.cut('/').1 else path)))
+  }
+
+  ranking = evidence.ranking() else panic("a run failed")
+  expect ranking.map(group => group.parts[0]).join(", ") == "cache, parse, render"
+  expect evidence.leads().leads
+      .map(lead => "{lead.groups[0].parts.join(", ")} explains {lead.explains()} failures")
+    == ["cache explains 3 failures"]
+}
+
 test "a line can move to another's old number, and an old number means nothing" {
   var lines = Evidence<Int>.new(keeps_failures: true)
   lines.record([10, 11, 12], :failed, times: 2)
