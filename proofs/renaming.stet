@@ -82,7 +82,6 @@ proof fn Evidence.renaming_keeps_groups_whole<Part: Key + Copy + Owned, Name: Ke
     }
   } by {
     if are_names_of(run, parts, names) {
-      @failure_is_whole(parts)
       renamed_run_is_whole(run, parts, @histories, histories, names)
     }
   }
@@ -128,11 +127,6 @@ proof fn Evidence.renaming_keeps_what_is_left<Part: Key + Copy + Owned, Name: Ke
   } by {
     if stand_for(parts, named, names) {
       @same_runs_are_left(names, histories, named, parts)
-      sum_same(
-        runs,
-        run => if is_left_as(run.key, names, named) { run.value } else { 0 },
-        run => if is_left(run.key, parts) { run.value } else { 0 },
-      )
       prove every part, name in names {
         kept.left_with(named, name) == @failures_left_with(parts, part)
       } by {
@@ -164,6 +158,5 @@ proof fn Evidence.same_runs_are_left<Part: Key + Copy + Owned, Name: Key + Copy 
     is_left_as(run.key, names, named) == is_left(run.key, parts)
   } by {
     @failure_is_whole(run.key)
-    prove every part, name in names { has_name(run.key, names, name) == run.key.has(part) }
   }
 }

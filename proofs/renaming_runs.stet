@@ -5,10 +5,6 @@ part of proved
 proof fn was_in_a_run(evidence: Evidence<Int>, runs: [Run], part: Int) {
   require describes(evidence, runs)
   claim (evidence.tally_of(part).runs() > 0) == runs.any(run => run.parts.has(part))
-
-  if runs.first_where(run => run.parts.has(part)) is some(run) {
-    prove evidence.tally_of(part).runs() > 0
-  }
 }
 
 // True if each new name has the counts and the group of its parts, and no other name is known.
@@ -62,8 +58,6 @@ proof fn name_stands_for_part(
 
   prove every part: Int {
     (batch.tally_of(part).runs() > 0) == runs.any(run => run.parts.has(part))
-  } by {
-    was_in_a_run(batch, runs, part)
   }
 
   if part_named(runs, names, name) is some(part) {
@@ -72,10 +66,7 @@ proof fn name_stands_for_part(
         if name_of(other, names) == name { run.parts.has(part) }
       }
     } by {
-      if name_of(other, names) == name {
-        prove batch.tally_of(other).runs() > 0
-        prove not batch.separates(other, part)
-      }
+      if name_of(other, names) == name { prove not batch.separates(other, part) }
     }
   }
 }
@@ -125,7 +116,6 @@ proof fn name_has_its_counts(
 
   name_stands_for_part(batch, renamed, runs, names, name)
   if part_named(runs, names, name) is some(part) {
-    prove renamed.tally_of(name) == batch.tally_of(part)
     count_after(
       runs,
       names,
@@ -138,8 +128,6 @@ proof fn name_has_its_counts(
       run => run.outcome == :passed and run.parts.has(name),
       run => run.outcome == :passed and run.parts.has(part),
     )
-  } else {
-    prove every run in after { not run.parts.has(name) }
   }
 }
 
@@ -255,12 +243,6 @@ proof fn names_stand_for_parts(
   claim stand_for(parts, named, batch, names)
   claim every run in runs {
     run.renamed(names).is_failure_left(named) == run.is_failure_left(parts)
-  }
-
-  prove every part: Int {
-    (batch.tally_of(part).runs() > 0) == runs.any(run => run.parts.has(part))
-  } by {
-    was_in_a_run(batch, runs, part)
   }
 
   prove every name in named {
