@@ -1,0 +1,75 @@
+# Reviews
+
+## 2027-01-06, of 195320f
+
+### Bug: a program that calls `ranking_without` can't be released
+
+**Input.** Run `stet new program tool empty`, and in it `stet add PATH/TO/THIS/FOLDER debug/ochiai`.
+Put this in src/main.stet, and run `stet release`.
+
+```stet
+import debug/ochiai { Evidence }
+
+fn main() {
+  var evidence = Evidence<Text>.new(keeps_failures: true)
+  evidence.record(["a"], :failed)
+  for group in evidence.ranking_without(["b"]) else [] { Console.print("{group.parts}") }
+}
+```
+
+**Right answer.** It's released, and prints `["a"]`, as it does under `stet run`. SPEC.md asks for a
+package that other programs import, and README.md tells them to use this call.
+
+**What happened.** The release exits with 1, and says "FAILED: 5 errors. Nothing was built." The errors
+are at ranking.stet:162 and 165, and whats_left.stet:107 (twice) and 108. The first is:
+
+```text
+deps/debug.ochiai/ranking.stet:162:7: error: unproved: This index may be out of range, and
+`must only panic explicitly` covers it. This is in package `debug/ochiai`. Its author needs to fix it.
+```
+
+- It also happens with README.md's "Several faults" example, with Int parts, and with
+  `ranking_without_by`.
+- `stet add`, `stet check`, `stet prove` and `stet prove deps` all pass in that program, so a user only
+  finds out when they come to ship.
+- A larger program that used every kind of call got 16 such errors, also in failures.stet, leads.stet,
+  ochiai.stet and saving.stet. It was released once its calls of those two were taken out.
+- README.md's other two examples are released, and so are small programs that use `ranking_by`,
+  `leads`, `leads_by`, `renamed`, JSON or bytes.
+
+### For the owner to decide
+
+README.md or NOTES.md names each of these gaps, or the rule behind it. I tried them, and they could
+hurt a user.
+
+1. **Renaming can join two different parts without warning.** One worker has {w1/net/util, w1/db/util}
+   failed once, and another has {w2/net/util} passed 8 times. A rule that keeps only the last name is
+   accepted for both batches, and merged they give util 1/8 (0.33), though db/util was 1/0 (1.00). Had
+   one batch held both runs, the rule would have been refused. So whether a careless rule is caught
+   depends on the batching.
+2. **Evidence that's already merged can't be mended.** With {w1/cache} failed twice and {w2/cache}
+   failed once, dropping the folder fails with `NameClash`, though the kept failures show that the
+   answer is cache 3/0. This is the open question in NOTES.md. It matters to anyone who has thrown the
+   batches away.
+3. **A batch that another program wrote or changed is taken on trust.** With a total of 2/0, `a` 2/0
+   and `b` 2/0 load as two groups, though both were in every run. They do so even if the batch's only
+   kept failure is {a, b}. A batch without kept failures also loads if a whole group is missing, and
+   that part is then never blamed.
+4. **`outscores` on tallies from different evidence can be wrong.** A part in 2 of 100 failures (0.14)
+   outscores one in 1 of 1 (1.00). `tally_of` gives such tallies, and only NOTES.md and a comment in the
+   code warn of this.
+
+### What else I tried
+
+I called the package from a program that had added it, and found no wrong answer, panic or slow call.
+
+- 394,000 random steps of recording, merging, saving, loading and renaming, with both kinds of evidence
+  and many ties. After each, the ranking, what's left and the leads matched a model of my own, in both
+  orders. 5,697 clashes were rightly refused, and 3,928 renamings joined parts.
+- Renaming to 15 types of part, and saving those as JSON and bytes. They included empty and odd text,
+  the largest numbers, optionals, lists, records with defaults and variants.
+- JSON with a repeated, null or missing field, a fraction for a count, or two batches in a row. All
+  were refused.
+- Evidence with 2^63 - 1 runs, which was renamed, saved and loaded, and then refused one more run.
+- Six large shapes, including a million tied leads, a million groups in one lead, and 50,000 failures
+  that differ in one part. The slowest call took 2 s, to load 414 MB. Renaming took 1 s at most.
