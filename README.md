@@ -159,55 +159,77 @@ that version, `stet check` asks you to vouch for this once, by accepting `Eviden
 
 ## What's proved
 
+These rules are proved for parts that are Ints. "Where the proofs stop" says what holds for other types.
+
+**Recording and merging**
+
 - After any recording and merging, the counts are those of the runs, and two parts are separated
-  exactly when some run had one without the other. So more evidence never joins two groups. Recording
-  with `times` is the same as recording that many runs.
-- Evidence of the same runs gives the same `ranking()`, in whatever order or batches they came.
-  `ranking_by` also gives the same ranking, or else refuses the key in every order.
+  exactly when some run had one without the other. So more evidence never joins two groups.
+- Recording with `times` is the same as recording that many runs.
+- `record` and `merge` fail exactly when there would be too many runs, and then change nothing. They
+  never change whether the evidence keeps failures.
+
+**Ranking**
+
+- The same runs give the same `ranking()`, in whatever order or batches they came. `ranking_by` also
+  gives the same ranking, or else refuses the key in every order.
 - There's a ranking exactly when some run has failed. It has each part that was in a run, once, with
-  its counts, in a group with just the parts that no run separates from it.
+  its counts. Parts share a group exactly when no run separates them.
 - Groups are in exact order of Ochiai score, for all counts, and `outscores` is exact for any two
-  groups. Ties, and the parts in a group, follow the user's order.
-- A part only comes above one that was in a failure if it has more failures, fewer passes or the same
-  counts. A part that was in no failure never does.
-- `record` and `merge` fail exactly when there would be too many runs, and then change nothing.
+  groups. Ties, and the parts in a group, follow your order.
+- A part never comes above one that was in a failure, unless it has more failures, fewer passes or the
+  same counts. Parts that were in no failure come last.
 - `ranking_by` fails exactly when two parts have the same key, or keys that a NaN leaves with no order.
-- `ranking_without` and `leads` are refused exactly when some failure was recorded in, or merged
-  through, evidence that doesn't keep them, and say how many. Their `_by` forms otherwise refuse just
-  the keys that `ranking_by` does. Recording and merging never change the kind.
-- What's left has the counts of evidence that never had the runs set aside. It has all the groups of
-  the whole evidence, in exact order, and is none exactly when no failure is left.
-- Each lead starts with the top group of what the earlier ones left, and has just the groups with the
-  same counts whose failures left were all among that one's, in the user's order.
+
+**What's left, and the leads**
+
+- `ranking_without` and `leads` are refused exactly when some failure wasn't kept, and say how many
+  weren't. A failure isn't kept if it was recorded in, or merged through, evidence that keeps none.
+  The `_by` forms also refuse the keys that `ranking_by` does, and nothing else.
+- What's left has the counts that you'd get had the runs set aside never been recorded. It has all the
+  groups of the whole evidence, in exact order, and is none exactly when no failure is left.
+- Each lead starts with the top group of what the earlier leads left. Its other groups, in your order,
+  are just those with as many passes and the very same failures left.
 - Each failed run is counted once: by the first lead that it involved, or as unexplained if it had no
   parts. Every lead explains at least one.
-- With failures kept, evidence of the same runs gives the same leads and the same ranking of what's
-  left, in whatever order or batches they came.
-- The saved form of any evidence reads back from JSON or bytes, and loads with the same total, counts,
-  groups, kind and counts of kept failures. So all of the above holds for batches that were saved.
-- A saved form is refused exactly when it repeats a part among its groups, or a group has no runs, or
-  has more failures or passes than the total, or what follows a divider is wrong. That has to be laid
-  out as above, add up to the total's failures, and have only whole groups. Each part's failures have
-  to be its kept ones, plus at most those that weren't kept. Otherwise it loads with just the counts,
-  groups and failures that it lists.
-- Renaming is refused exactly when the rule gives one name to two parts that were in runs, and that
-  some run separates. The refusal names such a pair. Otherwise the result has the counts, groups and
-  kept failures of the same runs recorded under the new names, so all of the above holds for it. Its
-  kind, and the number of failures that weren't kept, stay the same. The compiler ensures that the
-  original is only read.
-- Ranking, what's left, leads, and converting to and from the saved form, never panic. Nor does
-  renaming, unless the rule does, or `record` and `merge`, unless they run out of labels (see below).
-  The package's own indexes and arithmetic never go out of range.
+- With failures kept, the same runs give the same leads and the same ranking of what's left, in
+  whatever order or batches they came.
+
+**Saving**
+
+- Any evidence that you save as JSON or bytes loads with the same total, counts, groups, kind and
+  counts of kept failures. So all of the above holds for it.
+- A batch that can be read is refused exactly when it breaks one of these rules. Otherwise it loads
+  with just the counts, groups and failures that it lists.
+  - No part is listed twice among the groups.
+  - Each group has at least one run, and no more failures or passes than the total.
+  - What follows a divider is laid out as in "The saved form", and adds up to the total's failures.
+  - A kept failure has only parts that are in groups, and all of a group or none of it.
+  - If there's a divider, each part's failures are its kept ones, plus at most those that weren't kept.
+
+**Renaming**
+
+- Renaming is refused exactly when the rule gives one name to two recorded parts that some run
+  separates. The refusal names such a pair.
+- Otherwise you get the counts, groups and kept failures of the same runs, as if they'd been recorded
+  under the new names. So all of the above holds for renamed evidence.
+- The kind, and the number of failures that weren't kept, stay the same. The original never changes.
+
+**Panics**
+
+- Ranking, what's left, leads, renaming, and converting to and from the saved form never panic, unless
+  your key or rule does. `record` and `merge` could only panic by running out of labels (see below).
+- The package's own indexes and arithmetic never go out of range.
 
 ### Where the proofs stop
 
-- **Types.** Generic code is proved for particular types. The laws about lists of runs, in
-  proved.stet, are for parts that are Ints. The claims on each call, and on saving, are for Int and
-  Text. `ranking_by` is proved for Int parts with any key that gives an Int or an `(Int, F64)`, and
-  for Text with one key. `ranking_without_by` and `leads_by` are proved for Int parts with any key
-  that gives an Int. The laws about `renamed` are for any rule from Int to Int. Its own claims are also
-  proved from Text to Text or Int. That kept failures are those of the renamed runs is proved where all
-  the failures were kept.
+- **Types.** For Text parts, what each single call does is proved too, including saving, and renaming
+  to Text or Int. The rules that span several calls, such as that order and batching don't matter, are
+  proved only for Ints. Nothing is proved for other types of part, such as tuples and records.
+- **Keys.** The `_by` calls are proved for Int parts, with any key that gives an Int. `ranking_by` is
+  also proved for any key that gives an `(Int, F64)`, and for Text parts ordered by their size.
+- **Renaming.** That kept failures match those of the renamed runs is proved only where every failure
+  was kept.
 - **Saving.** The proof converts evidence to its saved form, writes that, reads it and converts it
   back. That `json.encode`, `json.decode` and the same calls for bytes take just those steps for an
   `Evidence` is only tested.
