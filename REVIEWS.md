@@ -73,3 +73,39 @@ I called the package from a program that had added it, and found no wrong answer
 - Evidence with 2^63 - 1 runs, which was renamed, saved and loaded, and then refused one more run.
 - Six large shapes, including a million tied leads, a million groups in one lead, and 50,000 failures
   that differ in one part. The slowest call took 2 s, to load 414 MB. Renaming took 1 s at most.
+
+## 2027-01-06, second review, of 6bdbabe
+
+The code hasn't changed since the review above, so its bug and its four gaps still stand.
+
+### Bug: a program that asks for the leads by a key can fail to be released
+
+**Input.** In a new program that has added the package, as above, put this in src/main.stet, and run
+`stet release`. It doesn't call `ranking_without`.
+
+```stet
+import debug/ochiai { Evidence }
+
+type Flag = fast | level(Int) | named(Text)
+
+fn main() {
+  var evidence = Evidence<Flag>.new(keeps_failures: true)
+  evidence.record([:fast, :level(2)], :failed)
+  for lead in evidence.leads_by(flag => "{flag}").leads {
+    Console.print("{lead.groups[0].parts}")
+  }
+}
+```
+
+**Right answer.** It's released, and prints `[fast, level(2)]`, as it does under `stet run`. SPEC.md
+names flags as parts, and says that a part can be any value the user can order. README.md allows
+variants, which have no `<`, so `leads_by` is the only way to get their leads.
+
+**What happened.** After nearly two minutes, the release failed and built nothing:
+
+```text
+deps/debug.ochiai/explaining.stet:30: not proved: the step on proofs/leads.stet:342 isn't proved.
+The search reached its limit at proofs/leads.stet:342.
+  It couldn't prove `group.parts.strictly_sorted(before)` (proofs/leads.stet:342).
+  This is for `Evidence.lead_by_any_order_of<Flag>`.
+```
