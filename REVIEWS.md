@@ -78,7 +78,7 @@ I called the package from a program that had added it, and found no wrong answer
 
 The code hasn't changed since the review above, so its bug and its four gaps still stand.
 
-### Bug: a program that asks for the leads by a key can fail to be released
+### Bug: a program whose parts are a variant with values can't be released
 
 **Input.** In a new program that has added the package, as above, put this in src/main.stet, and run
 `stet release`. It doesn't call `ranking_without`.
@@ -99,7 +99,7 @@ fn main() {
 
 **Right answer.** It's released, and prints `[fast, level(2)]`, as it does under `stet run`. SPEC.md
 names flags as parts, and says that a part can be any value the user can order. README.md allows
-variants, which have no `<`, so `leads_by` is the only way to get their leads.
+variants. They have no `<`, so the `_by` calls are the only way to rank them or get their leads.
 
 **What happened.** After nearly two minutes, the release failed and built nothing:
 
@@ -109,3 +109,38 @@ The search reached its limit at proofs/leads.stet:342.
   It couldn't prove `group.parts.strictly_sorted(before)` (proofs/leads.stet:342).
   This is for `Evidence.lead_by_any_order_of<Flag>`.
 ```
+
+- The ranking alone fails too. With `ranking_by(flag => "{flag}")` in place of the leads, the release
+  says "the claim at deps/debug.ochiai/proofs/ranking.stet:52 isn't proved", for
+  `Evidence.ranks_by_any_order_of<Flag>`.
+- The leads also fail with just `type Flag = fast | level(Int)`. I tried no other key for such variants.
+- `stet add`, `stet check` and `stet run` pass, so a user only finds out when they come to ship.
+- These were released: `leads_by` on a variant whose cases hold nothing, on a record and on Text, and
+  `leads` on a record, a tuple and a list.
+
+### For the owner to decide
+
+1. **Other types of part can cost a user their release.** README.md says that nothing is proved for
+   them, which reads as "only tested". But the user's release tries to prove the package's claims for
+   their type, and stops if it can't. So other types or keys may fail as the variant did.
+2. **A function that's exported to Python can't pass on `FailuresNotKept`.** `stet build --lib python`
+   refuses it, since its `count` "has Count, which isn't pub, or is in a private module". The same
+   function builds for JavaScript. SPEC.md doesn't ask for Python, so I don't count this as a bug.
+
+### What else I tried
+
+I found no wrong answer, panic or slow call.
+
+- Upgrading a program from 3fec6ab, before failures could be kept, with its saved types recorded.
+  `stet accept Evidence:same` was enough, as README.md says. Its old JSON and bytes gave the same
+  ranking, and it was released.
+- Ten sets of 500,000 parts that are hard to hash or sort, such as multiples of 2^44, floats' bits,
+  lists of Bools and long texts that differ only in the middle. Each was ranked, had half its parts set
+  aside, gave its leads, took 100,000 small merges and was merged with itself. None took over 1.2 s.
+- 4,000 nested failures, and 3,000 leads whose failures all share 3,000 other parts. The leads took
+  0.3 s at most.
+- A factory's 4 million runs, half of them failed and nearly all different. Recording took 2.6 s, and
+  loading and renaming about 2 s each. The leads were the same after saving as JSON or bytes.
+- Merging batches from 30 tasks, saving u8, Decimal and variant parts, and writing an answer as JSON.
+- A JavaScript build that loads, renames and merges batches, with nearly 2^63 runs and with text that
+  JavaScript would sort differently. The counts and the order were right.
