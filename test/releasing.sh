@@ -101,3 +101,43 @@ after cache
 ["cache"] explains 2
 ["font"] explains 1
 END
+
+new_case flags <<'END'
+type Flag = fast | level(Int) | named(Text)
+
+fn main() {
+  var evidence = Evidence<Flag>.new(keeps_failures: true)
+  evidence.record([:fast, :level(2), :level(10)], :failed, times: 2)
+  evidence.record([:named("x")], :failed)
+  evidence.record([:fast], :passed)
+  print_ranking("ranking", evidence.ranking_by(flag => "{flag}"))
+  print_leads(evidence.leads_by(flag => "{flag}"))
+  print_ranking("after fast", evidence.ranking_without_by([:fast], flag => "{flag}"))
+}
+END
+expect_release_prints <<'END'
+ranking
+  [level(10), level(2)] 2/0 0.82
+  [fast] 2/1 0.67
+  [named("x")] 1/0 0.58
+[level(10), level(2)] explains 2
+[named("x")] explains 1
+after fast
+  [named("x")] 1/0 1.00
+  [fast] 0/1 0.00
+  [level(10), level(2)] 0/0 0.00
+END
+
+new_case lines <<'END'
+data Place { file: Text, line: Int }
+
+fn main() {
+  var evidence = Evidence<Place>.new(keeps_failures: true)
+  evidence.record([Place { file: "a", line: 9 }, Place { file: "a", line: 10 }], :failed)
+  print_ranking("ranking", evidence.ranking_by(place => "{place.file}:{place.line}"))
+}
+END
+expect_release_prints <<'END'
+ranking
+  [Place { file: "a", line: 10 }, Place { file: "a", line: 9 }] 1/0 1.00
+END
