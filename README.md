@@ -249,7 +249,8 @@ including near ties and runs that don't fit. Only tests cover:
 - that a lead's `passes()` and `score()` are those of its first group
 - which two parts an `AmbiguousOrder` names.
 
-slow/adding.sh checks that `stet add` accepts the package, which the proofs alone don't show.
+test/releasing.sh and test/every_call.sh add the package to new programs, release them, and check
+their answers. The proofs alone don't show that a program can be released.
 
 Loading can't tell whether the saved runs really happened, and takes the groups on trust. So another
 program that writes a batch has to put parts that were in the same runs in one group.

@@ -26,7 +26,7 @@ pub spec fn are_counts_of(tallies: [Tally], failures: [Failure]) -> Bool {
 }
 
 // Takes the top group and sets its failures aside, until no group has any left.
-pub fn explain(take tallies: List<Tally>, take failures: List<Failure>) -> Explanation {
+internal fn explain(take tallies: List<Tally>, take failures: List<Failure>) -> Explanation {
   proved require are_counts_of(tallies, failures),
     failures.sum(failure => failure.times) <= max_runs
   claim never panics

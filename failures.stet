@@ -140,7 +140,7 @@ spec fn Failures.before(self, remaining: Int) -> [MapEntry<List<Part>, Count>] {
 pub fn Failures.new() -> Failures<Part> { Failures { runs: Map(), count: 0 } }
 
 // Keeps a run that failed this many times. `known` is the evidence's parts, including these.
-pub fn Failures.add<Part: Key + Copy + Owned, V>(
+internal fn Failures.add<Part: Key + Copy + Owned, V>(
   edit self,
   parts: [Part],
   times: Count,
@@ -156,7 +156,7 @@ pub fn Failures.add<Part: Key + Copy + Owned, V>(
   @runs.get_or_insert(in_arrival_order(parts, known), 0) += times
 }
 
-pub fn Failures.add_all<Part: Key + Copy + Owned, V>(
+internal fn Failures.add_all<Part: Key + Copy + Owned, V>(
   edit self,
   other: Failures<Part>,
   known: Map<Part, V>,
@@ -199,7 +199,7 @@ pub fn Failures.add_all<Part: Key + Copy + Owned, V>(
 }
 
 // Returns the same failures, with each part under its new name. `known` has all the new names.
-pub fn Failures.renamed<Part: Key + Copy + Owned, Name: Key + Copy + Owned, V>(
+internal fn Failures.renamed<Part: Key + Copy + Owned, Name: Key + Copy + Owned, V>(
   self,
   names: Map<Part, Name>,
   known: Map<Name, V>,

@@ -1,8 +1,10 @@
 // Ranks program parts, flags or inputs by their association with failing runs.
+//
+// A `must` line here, or a `pub` function with a `proved require` in any module that this imports,
+// would have each user's release prove our claims for their own types and keys, which can fail. So
+// that line is in proved.stet, and those functions are `internal`.
 
 pub module
-
-must only panic explicitly
 
 part leads, leads_rules, ranking, ranking_rules, renaming, renaming_rules
 part saving, saving_rules, whats_left, whats_left_rules

@@ -1,6 +1,9 @@
 // The package's laws, stated about the runs themselves, which the package doesn't keep. This file
 // is only here for its proofs, and users can't import it.
 
+// This covers the whole package, through the imports below.
+must only panic explicitly
+
 part proofs/renaming_runs
 
 import bytes { Bytes }

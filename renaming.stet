@@ -35,8 +35,7 @@ fn Evidence.names_by<Part: Key + Copy + Owned, Name: Key + Copy + Owned>(
   names
 }
 
-// The claims are here, where they don't depend on the rule. If `renamed` has any of its own, they
-// can't prove the guards in `Failures.add`, since importers can pass it other rules.
+// The claims are here, where they don't depend on the rule.
 fn Evidence.renamed_to<Part: Key + Copy + Owned, Name: Key + Copy + Owned>(
   self,
   names: Map<Part, Name>,

@@ -9,8 +9,8 @@ import json { Json }
 // Evidence that keeps its failures has more entries after its groups: a divider, which has no parts
 // and no runs, then the failures that weren't kept, with no parts, and then each kept failure.
 //
-// They can't have a field of their own. Bytes name even a field that's none, which would change
-// the other kind's saved form, and `stet add` can't prove a hand-written line that leaves it out.
+// They have no field of their own. Bytes name even a field that's none, which would change the
+// other kind's saved form.
 pub data SavedEvidence<Part> { total: SavedTally, groups: List<SavedGroup<Part>> }
 pub data SavedGroup<Part> { parts: List<Part>, tally: SavedTally }
 
