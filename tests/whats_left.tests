@@ -14,6 +14,13 @@ test "setting aside the first fault's failures shows the second" {
   expect shown(evidence.ranking()) == ranking_of_a
 }
 
+test "a group of what's left is compared with one of the whole ranking by its own score" {
+  some([cache, ..]) = evidence_a().ranking() else panic("some runs failed")
+  some([font, ..]) = evidence_a().ranking_without(["cache"]) else panic("some failures are left")
+  expect cache.parts == ["cache"] and font.parts == ["font"]
+  expect font.outscores(cache) and not cache.outscores(font)
+}
+
 test "parts stay apart even if only a run that's set aside separated them" {
   expect shown(evidence_b().ranking_without(["a"])) == [
     "b: 1/0 of 4, 0.50",
