@@ -23,3 +23,13 @@ END
 
 new_program comparing </dev/null
 expect_rejected not-public 'a.outscores(b)'
+expect_rejected not-comparable 'a > b'
+
+# These are all that a user can call on counts. Any that's about scores has to take all the failures.
+stet doc debug/ochiai.Tally --quiet | grep -o 'fn Tally\.[^)]*)' >offered.txt
+diff - offered.txt <<'END'
+fn Tally.runs(self)
+fn Tally.is_within(self, total: Tally)
+fn Tally.checked_add(self, other: Tally)
+fn Tally.score(self, all_failures: Count)
+END
