@@ -27,6 +27,9 @@
 12. What's left and the leads never guess. They're refused exactly when some failed run wasn't kept.
 13. Renaming never changes the evidence that I started from.
 14. I can record into, merge, save and load renamed evidence like any other.
+15. A program that uses the package as README.md describes can be released, and then gives the same
+    answers.
+16. Any comparison of two scores that I can ask for is exact, whichever evidence each came from.
 
 ## Other rules
 - A part that was in no run isn't ranked.
@@ -39,8 +42,6 @@
 - Evidence that keeps no failures still gives what's left and the leads until one of its runs fails.
 - If a rule for renaming has several clashes, which one is named can depend on the order that the
   parts arrived in.
-- `outscores` on a `Tally` takes both tallies to be from the same evidence, since a tally doesn't know
-  the total. To compare across evidence, use their groups.
 - Saved evidence lists parts and kept failures in the order that they arrived, so the same runs in
   another order may be saved as different text. It gives the same answers.
 - Saved evidence has to give both counts of every tally, even a 0. If one is missing or misspelt, the

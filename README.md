@@ -114,7 +114,8 @@ the same runs can be given one name, and they become one part.
 | `separates(a, b)` | Whether some run had one of these parts and not the other. |
 
 A `Group` has its `parts`, their `tally` and a `score()` for display. Two very close scores can round
-to one float, so `a.outscores(b)` gives the exact comparison, even between different rankings.
+to one float, so `a.outscores(b)` gives the exact comparison, even between different rankings. Tallies
+have no such comparison, since a score also depends on how many runs failed in all.
 
 A `Lead` has its `groups`: the top one, and then any that tie with it exactly and were in the very same
 failures left. `explains()` is the failures that it newly explains, and `passes()` and `score()` are

@@ -49,8 +49,9 @@ pub fn is_score_higher(a: Tally, a_all_failures: Count, b: Tally, b_all_failures
 }
 
 // Returns true if a part with this tally has a higher score than a part with the other, in the same
-// evidence. The comparison is exact. Across evidence, use `Group.outscores`.
-pub fn Tally.outscores(self, other: Tally) -> Bool {
+// evidence. The comparison is exact. A user's tallies may come from different evidence, so users
+// only have `Group.outscores`.
+internal fn Tally.outscores(self, other: Tally) -> Bool {
   claim every all_failures: Count {
     if all_failures > 0 {
       result == has_higher_score(self, all_failures, other, all_failures)
