@@ -1,13 +1,7 @@
 # Notes
 
 ## Open questions
-- **What should renaming do if the rule gives two parts the same name?** The ticket doesn't say. If
-  they were in the same runs, they become one part, with the counts that each had. If some run
-  separates them, it's refused. Passes aren't kept, so in general nothing tells how many runs had both,
-  or which group the joined part is in, and a guess would break rules 2 and 3. It's refused even where
-  the counts happen to settle that, so that there's one plain test. So **workers' batches have to be
-  renamed before they're merged.** If only the merged evidence is left, it would take a new call in
-  which the user vouches that no run had both parts, and says what to do about the groups.
+None.
 
 ## Rules that must always hold
 1. I get the same ranking however my runs are ordered, split into batches or merged.

@@ -96,6 +96,9 @@ cache explains 3 failures
 `w1/parse` and `w2/parse`, so giving them one name then fails with `NameClash`. Only parts that were in
 the same runs can be given one name, and they become one part.
 
+**A rule is only checked within each batch.** If it gives one name to `w1/db/util` in one batch and
+`w2/net/util` in another, it may be accepted for both, and merging then counts them as one part.
+
 ## Calls
 
 | On an `Evidence<Part>` | What it does |
