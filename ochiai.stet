@@ -60,10 +60,23 @@ pub type Evidence<Part: Key + Copy + Owned> {
   claim every _, a in @histories {
     every _, b in @histories { a.label != b.label or a.tally == b.tally }
   }
+  // Parts are never separated if their counts show that they were in the same runs.
+  claim every _, a in @histories {
+    every _, b in @histories { a.label == b.label or could_differ(a.tally, b.tally, @total) }
+  }
   claim @keeps_failures or @failures.runs.is_empty()
   claim @failures.count <= @total.failed
   claim are_counted_in(@failures, @total, @histories)
   claim have_whole_groups(@failures, @histories)
+
+// True if some run could have had just one of two parts with these counts: for some outcome, one of
+// them was in such a run, and the other missed one.
+spec fn could_differ(a: Tally, b: Tally, total: Tally) -> Bool {
+  (a.failed > 0 and b.failed < total.failed)
+    or (b.failed > 0 and a.failed < total.failed)
+    or (a.passed > 0 and b.passed < total.passed)
+    or (b.passed > 0 and a.passed < total.passed)
+}
 
 // True if each part's failures are those that were kept, and at most all of the others.
 spec fn are_counted_in<Part: Key + Copy + Owned>(
