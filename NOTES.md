@@ -13,7 +13,7 @@ None.
 5. Ties, and the parts within a group, follow my ordering of the parts.
 6. A count never wraps or sticks. Runs that don't fit are refused, and my evidence stays as it was.
 7. If nothing has failed, nothing is blamed.
-8. Evidence that I save loads with the same counts, groups, kind and kept failures.
+8. Evidence that I save always loads, with the same counts, groups, kind and kept failures.
 9. Every failed run is counted exactly once: by one lead, or as unexplained.
 10. What's left has exactly the counts that I'd get had the runs set aside never been recorded.
 11. With failures kept, what's left and the leads are the same however my runs are ordered, batched,

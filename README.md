@@ -207,6 +207,8 @@ These rules are proved for parts that are Ints. "Where the proofs stop" says wha
   with just the counts, groups and failures that it lists.
   - No part is listed twice among the groups.
   - Each group has at least one run, and no more failures or passes than the total.
+  - No two groups that have parts have the same counts, if their failures are none or all of the
+    total's, and their passes are too. Such parts were in the same runs.
   - What follows a divider is laid out as in "The saved form", and adds up to the total's failures.
   - A kept failure has only parts that are in groups, and all of a group or none of it.
   - If there's a divider, each part's failures are its kept ones, plus at most those that weren't kept.
@@ -256,7 +258,9 @@ including near ties and runs that don't fit. Only tests cover:
 test/releasing.sh and test/every_call.sh add the package to new programs, release them, and check
 their answers. The proofs alone don't show that a program can be released.
 
-Loading can't tell whether the saved runs really happened, and takes the groups on trust. So another
+Loading can't tell whether the saved runs really happened. It only catches a split group by the
+none-or-all rule under "Saving", and otherwise takes the groups on trust. Two groups that each have 2
+of 3 failures load as two, even if the kept failures show that those were the same 2. So another
 program that writes a batch has to put parts that were in the same runs in one group.
 
 Two internal assumptions are checked at run time, and would panic: that a score is finite, and that

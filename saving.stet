@@ -31,11 +31,18 @@ fn SavedTally.new(counts: Tally) -> SavedTally {
 
 fn SavedTally.counts(self) -> Tally { Tally { failed: @failed, passed: @passed } }
 
+// Returns true if this has all or none of the total's failures, and all or none of its passes. Only
+// such counts tell just which runs a part was in.
+fn SavedTally.is_all_or_none_of(self, total: SavedTally) -> Bool {
+  (@failed == 0 or @failed == total.failed) and (@passed == 0 or @passed == total.passed)
+}
+
 pub SavedEvidence<Part: Json> is Json
 pub SavedEvidence<Part: Bytes<For>> is Bytes
 
 pub Evidence<Part: Key + Copy + Owned> is StandIn {
   rejection = "must list each part once, with at least one run and no more than the total, "
+    + "and in one group with any that the counts show were in the same runs, "
     + "and any kept failures must be of whole groups and agree with the counts"
 
   fn stand_in(self) -> SavedEvidence<Part> {
@@ -54,6 +61,7 @@ pub Evidence<Part: Key + Copy + Owned> is StandIn {
 
     prove are_valid_groups(listed, SavedTally(@total))
     prove @has_groups(listed)
+    proof @saved_groups_have_no_split(listed)
 
     if @keeps_failures {
       kept = @saved_failures()
@@ -99,6 +107,8 @@ pub Evidence<Part: Key + Copy + Owned> is StandIn {
       label += 1
     }
 
+    if splits_a_group(groups, saved.total) { return none }
+
     failures = match divider {
       some(at) => try load_failures(saved.groups[at + 1..], saved.total, groups, histories)
       none => Failures<Part>.new()
@@ -107,6 +117,30 @@ pub Evidence<Part: Key + Copy + Owned> is StandIn {
     keeps_failures = divider is not none
     Evidence { total, keeps_failures, histories, next_label: label, failures }
   }
+}
+
+// Returns true if two groups have parts, and counts that show that they were in the same runs.
+fn splits_a_group<Part>(groups: [SavedGroup<Part>], total: SavedTally) -> Bool {
+  claim never panics
+  claim result == not has_no_split(groups, total)
+
+  var seen = List<SavedTally>()  // At most four different counts can be all or none.
+  for at, group in groups {
+    invariant has_no_split(groups[..at], total)
+    invariant every counts in seen {
+      any done in groups[..at] { done.parts.size > 0 and done.tally == counts }
+    }
+
+    invariant every done in groups[..at] {
+      if done.parts.size > 0 and done.tally.is_all_or_none_of(total) { seen.has(done.tally) }
+    }
+
+    if group.parts.is_empty() or not group.tally.is_all_or_none_of(total) { continue }
+    if seen.has(group.tally) { return true }
+    seen.push(group.tally)
+  }
+
+  false
 }
 
 // The failures that weren't kept follow from the total, but unless they're listed too, a run that

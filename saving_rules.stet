@@ -4,6 +4,7 @@ part of ochiai
 
 pub spec fn SavedEvidence.is_valid<Part: Key>(self) -> Bool {
   are_valid_groups(@own_groups(), @total)
+    and has_no_split(@own_groups(), @total)
     and if @has_divider() {
       are_valid_failures(@groups[@group_count() + 1..], @total, @own_groups())
     }
@@ -33,6 +34,22 @@ spec fn SavedGroup.is_valid<Part: Key>(self, total: SavedTally) -> Bool {
     and @tally.failed <= total.failed
     and @tally.passed <= total.passed
     and has_no_repeats(@parts)
+}
+
+// True unless two groups that have parts have the same counts, with none or all of the total's
+// failures, and none or all of its passes.
+spec fn has_no_split<Part>(groups: [SavedGroup<Part>], total: SavedTally) -> Bool {
+  every j in 0..groups.size {
+    every i in 0..j { not is_split(groups[i], groups[j], total) }
+  }
+}
+
+spec fn is_split<Part>(a: SavedGroup<Part>, b: SavedGroup<Part>, total: SavedTally) -> Bool {
+  a.parts.size > 0
+    and b.parts.size > 0
+    and a.tally == b.tally
+    and (a.tally.failed == 0 or a.tally.failed == total.failed)
+    and (a.tally.passed == 0 or a.tally.passed == total.passed)
 }
 
 // True if these come to the total, each is of whole groups, and each part's failures are those that

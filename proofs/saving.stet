@@ -57,6 +57,21 @@ proof fn Evidence.grouping_is_disjoint(self, groups: [Group<Part>], parts: [Part
   }
 }
 
+// Parts of different groups are separated, so their counts leave room for a run that did it.
+proof fn Evidence.saved_groups_have_no_split(self, groups: [SavedGroup<Part>]) {
+  require @has_groups(groups), are_valid_groups(groups, SavedTally(@total))
+  claim has_no_split(groups, SavedTally(@total))
+
+  prove every j in 0..groups.size {
+    every i in 0..j { not is_split(groups[i], groups[j], SavedTally(@total)) }
+  } by {
+    if groups[i].parts.first() is some(a) and groups[j].parts.first() is some(b) {
+      prove @separates(a, b) and @histories.has(a) and @histories.has(b)
+      prove could_differ(@tally_of(a), @tally_of(b), @total)
+    }
+  }
+}
+
 // True if these are the entries that follow this evidence's divider.
 spec fn Evidence.has_failures(self, entries: [SavedGroup<Part>]) -> Bool {
   lists_failures(entries)
