@@ -11,12 +11,12 @@ quietly() {
 }
 
 # Makes a program of this name that has added the package, and goes into its folder. Its main file
-# is read from standard input.
+# is read from standard input, and ends with any lines that are in $OWN_CLAIM.
 new_program() {
   quietly stet new "$work/$1" tool empty
   cd "$work/$1"
   quietly stet add "$package" debug/ochiai
-  cat >src/main.stet
+  { cat; printf '%s' "${OWN_CLAIM-}"; } >src/main.stet
 }
 
 # Releases the current program, and expects it to print what's on standard input.
