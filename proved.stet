@@ -538,6 +538,20 @@ pub fn rank_names_by_size(evidence: Evidence<Text>) -> List<Group<Text>>? {
   evidence.ranking_by(name => name.size)
 }
 
+// A user's release may prove the claims that it reaches again, for the user's own key or rule.
+// So those have to hold even for one that builds text, and may panic.
+pub fn use_any_key(evidence: Evidence<Text>, named: [Text], places: Map<Text, (Text, Int)>) {
+  _ = evidence.ranking_by(name => place_of(name, places))
+  _ = evidence.ranking_without_by(named, name => place_of(name, places))
+  _ = evidence.leads_by(name => place_of(name, places))
+  _ = evidence.renamed(name => place_of(name, places))
+}
+
+fn place_of(name: Text, places: Map<Text, (Text, Int)>) -> Text {
+  (file, line) = places.get(name) else panic("a user's key may panic")
+  "{file}:{line}"
+}
+
 pub fn rank_names_without(evidence: Evidence<Text>, named: [Text]) -> List<Group<Text>>? {
   evidence.ranking_without(named)
 }
