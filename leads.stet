@@ -46,22 +46,10 @@ pub fn Evidence.leads_by<Part: Key + Copy + Owned, K: Ordered>(
   self,
   key: pure fn(Part) -> K,
 ) -> Leads<Part> fails FailuresNotKept | AmbiguousOrder<Part> {
-  claim never panics
-  claim if @failures_not_kept() > 0 {
-    fails FailuresNotKept(refusal) and refusal.count == @failures_not_kept()
-  } else {
-    succeeds == @has_no_ties((a, b) => key(a) < key(b))
-  }
-
-  claim if succeeds {
-    @are_leads(result, (a, b) => key(a) < key(b)) and result.counts_each_of(@total.failed)
-  }
-
   @check_failures_kept()
   parts = @parts_in_order_by(key)
-  answer = @leads_among(parts)
-  proof @leads_by_any_order_of(parts, answer, (a, b) => key(a) < key(b))
-  answer
+  proof @any_order_lists_the_parts(parts)
+  @leads_among(parts)
 }
 
 // `parts` is all the parts, in the user's order.

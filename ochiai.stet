@@ -2,13 +2,15 @@
 //
 // A `must` line here, or a `pub` function with a `proved require` in any module that this imports,
 // would have each user's release prove our claims for their own types and keys, which can fail. So
-// that line is in proved.stet, and those functions are `internal`.
+// that line is in proved.stet, and those functions are `internal`. A program that has claims of its
+// own still proves ours, so those that depend on a key are out of its reach, in key_laws.stet.
 
 pub module
 
-part leads, leads_rules, ranking, ranking_rules, renaming, renaming_rules
+part key_laws, leads, leads_rules, ranking, ranking_rules, renaming, renaming_rules
 part saving, saving_rules, whats_left, whats_left_rules
 part proofs/keeping
+part proofs/keys
 part proofs/leads
 part proofs/ranking
 part proofs/renaming

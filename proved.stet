@@ -135,12 +135,12 @@ fn order_is_ignored_by<K: Ordered>(
   prove a.agrees_with(b)
   proof a.ties_agree(b, (x, y) => key(x) < key(y))
 
-  ours = a.ranking_by(key) catch _ {
-    _ = b.ranking_by(key) catch _ { return true }
+  ours = a.proved_ranking_by(key) catch _ {
+    _ = b.proved_ranking_by(key) catch _ { return true }
     return false
   }
 
-  theirs = b.ranking_by(key) catch _ { return false }
+  theirs = b.proved_ranking_by(key) catch _ { return false }
 
   proof if ours is some(our_groups) and theirs is some(their_groups) {
     a.rankings_agree(b, our_groups, their_groups, (x, y) => key(x) < key(y))
@@ -374,12 +374,12 @@ fn leave_the_same_by(
   claim result
 
   proof a.ties_agree(b, (x, y) => key(x) < key(y))
-  ours = a.ranking_without_by(named, key) catch _ {
-    _ = b.ranking_without_by(named, key) catch _ { return true }
+  ours = a.proved_ranking_without_by(named, key) catch _ {
+    _ = b.proved_ranking_without_by(named, key) catch _ { return true }
     return false
   }
 
-  theirs = b.ranking_without_by(named, key) catch _ { return false }
+  theirs = b.proved_ranking_without_by(named, key) catch _ { return false }
   proof if ours is some(our_groups) and theirs is some(their_groups) {
     a.rankings_without_agree(b, named, our_groups, their_groups, (x, y) => key(x) < key(y))
   }
@@ -417,12 +417,12 @@ fn lead_the_same_by(key: pure fn(Int) -> Int, a: Evidence<Int>, b: Evidence<Int>
   claim result
 
   proof a.ties_agree(b, (x, y) => key(x) < key(y))
-  ours = a.leads_by(key) catch _ {
-    _ = b.leads_by(key) catch _ { return true }
+  ours = a.proved_leads_by(key) catch _ {
+    _ = b.proved_leads_by(key) catch _ { return true }
     return false
   }
 
-  theirs = b.leads_by(key) catch _ { return false }
+  theirs = b.proved_leads_by(key) catch _ { return false }
   proof a.leads_agree(b, ours, theirs, (x, y) => key(x) < key(y))
   ours == theirs
 }
@@ -535,7 +535,7 @@ pub fn rename_and_keep(batch: Evidence<Int>, runs: [Run], names: Map<Int, Int>) 
 pub fn rank_names(evidence: Evidence<Text>) -> List<Group<Text>>? { evidence.ranking() }
 
 pub fn rank_names_by_size(evidence: Evidence<Text>) -> List<Group<Text>>? {
-  evidence.ranking_by(name => name.size)
+  evidence.proved_ranking_by(name => name.size)
 }
 
 // A user's release may prove the claims that it reaches again, for the user's own key or rule.

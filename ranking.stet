@@ -52,18 +52,9 @@ pub fn Evidence.ranking_by<Part: Key + Copy + Owned, K: Ordered>(
   self,
   key: pure fn(Part) -> K,
 ) -> List<Group<Part>>? fails AmbiguousOrder<Part> {
-  claim never panics
-  claim succeeds == @has_no_ties((a, b) => key(a) < key(b))
-  claim if succeeds { (result is none) == (@total.failed == 0) }
-  claim if succeeds and result is some(groups) { @is_ranking(groups, (a, b) => key(a) < key(b)) }
-
   parts = @parts_in_order_by(key)
-  ranking = @ranked(parts)
-  proof if ranking is some(groups) {
-    @ranks_by_any_order_of(parts, groups, (a, b) => key(a) < key(b))
-  }
-
-  ranking
+  proof @any_order_lists_the_parts(parts)
+  @ranked(parts)
 }
 
 // Returns every part that has been in a run, in ascending order.
@@ -75,32 +66,31 @@ fn Evidence.parts_in_order<Part: Key + Copy + Owned + Ordered>(self) -> List<Par
   parts
 }
 
+// This and `parts_sorted_by` have no claims, which would hide their code from proofs/keys.stet.
 fn Evidence.parts_in_order_by<Part: Key + Copy + Owned, K: Ordered>(
   self,
   key: pure fn(Part) -> K,
 ) -> List<Part> fails AmbiguousOrder<Part> {
-  claim succeeds == @has_no_ties((a, b) => key(a) < key(b))
-  claim if succeeds {
-    @is_listed_by(result) and result.strictly_sorted((a, b) => key(a) < key(b))
+  parts = @parts_sorted_by(key)
+  for at in 1..parts.size {
+    if not (key(parts[at - 1]) < key(parts[at])) {
+      fail AmbiguousOrder { a: parts[at - 1], b: parts[at] }
+    }
   }
 
+  parts
+}
+
+fn Evidence.parts_sorted_by<Part: Key + Copy + Owned, K: Ordered>(
+  self,
+  key: pure fn(Part) -> K,
+) -> List<Part> {
   var parts = @histories.keys()
 
   // `sort_by` makes a costly key only once, but it puts any key that holds a NaN last, even where
   // `<` doesn't. The second sort corrects that, and is quick if nothing is out of place.
   parts.sort_by(key)
   parts.sort_with((a, b) => key(a) < key(b))
-  for at in 1..parts.size {
-    invariant every j in 0..min(at, parts.size) {
-      every i in 0..j { key(parts[i]) < key(parts[j]) }
-    }
-
-    if not (key(parts[at - 1]) < key(parts[at])) {
-      fail AmbiguousOrder { a: parts[at - 1], b: parts[at] }
-    }
-  }
-
-  prove parts.strictly_sorted((a, b) => key(a) < key(b))
   parts
 }
 

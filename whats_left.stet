@@ -54,26 +54,10 @@ pub fn Evidence.ranking_without_by<Part: Key + Copy + Owned, K: Ordered>(
   named: [Part],
   key: pure fn(Part) -> K,
 ) -> List<Group<Part>>? fails FailuresNotKept | AmbiguousOrder<Part> {
-  claim never panics
-  claim if @failures_not_kept() > 0 {
-    fails FailuresNotKept(refusal) and refusal.count == @failures_not_kept()
-  } else {
-    succeeds == @has_no_ties((a, b) => key(a) < key(b))
-  }
-
-  claim if succeeds { (result is none) == (@failures_left(named) == 0) }
-  claim if succeeds and result is some(groups) {
-    @is_ranking_without(named, groups, (a, b) => key(a) < key(b))
-  }
-
   @check_failures_kept()
   parts = @parts_in_order_by(key)
-  ranking = @ranked_without(named, parts)
-  proof if ranking is some(groups) {
-    @ranks_without_by_any_order_of(named, parts, groups, (a, b) => key(a) < key(b))
-  }
-
-  ranking
+  proof @any_order_lists_the_parts(parts)
+  @ranked_without(named, parts)
 }
 
 // `parts` is all the parts, in the user's order.

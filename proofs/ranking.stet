@@ -63,3 +63,8 @@ proof fn Evidence.ranks_by_any_order_of(
 
   prove every group in groups { group.parts.strictly_sorted(before) }
 }
+
+proof fn Evidence.any_order_lists_the_parts(self, parts: [Part]) {
+  require is_permutation(parts, @histories.keys())
+  claim @is_listed_by(parts)
+}

@@ -1,8 +1,8 @@
 #!/bin/sh
 # A program that makes every call can be released, and then gives the answers that it gave before.
 #
-# That holds for any type of part and any key only while a release proves none of the package's
-# claims. It would have to prove them for the user's own types and keys, and that can fail.
+# It has no claims of its own, so its release shouldn't prove any of the package's. That takes minutes,
+# and may fail for the user's own types. slow/own_claim.sh has the programs that do prove them.
 . test/helpers/user.sh
 
 new_program every-call <<'END'
