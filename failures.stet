@@ -263,6 +263,7 @@ pub fn Failures.counts_without(self, named: [Part]) -> Counts<Part> {
 
     invariant every _, count in by_part { count <= all }
 
+    prove parts.any(part => is_named.has(part)) == not is_left(parts, named)
     if parts.any(part => is_named.has(part)) { continue }
     spec earlier = by_part
     all += times
@@ -288,5 +289,7 @@ fn in_arrival_order<Part: Key + Copy + Owned, V>(parts: [Part], known: Map<Part,
   var positions = parts.map(part => known.position(part) else panic("a run's parts are known"))
   positions.sort()
   positions.dedup()
+  prove every part in parts { known.position(part) is some(at) and positions.has(at) }
+  prove every at in positions { at < known.size and parts.has(known.key_at(at)) }
   positions.map(at => known.key_at(at))
 }

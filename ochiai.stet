@@ -9,6 +9,7 @@ pub module
 
 part key_laws, leads, leads_rules, ranking, ranking_rules, renaming, renaming_rules
 part saving, saving_rules, whats_left, whats_left_rules
+part proofs/grouping
 part proofs/keeping
 part proofs/keys
 part proofs/leads
@@ -222,6 +223,17 @@ pub fn Evidence.record(edit self, parts: [Part], outcome: Outcome, times: Count 
   }
 
   @next_label = relabeling.first_unused()
+  proof splits_stay_possible(
+    old self,
+    @histories,
+    @total,
+    part => if parts.has(part) { added } else { Tally {} },
+    added,
+  )
+  prove every part: Part {
+    parts.has(part) == (label_in(@histories, part) >= old @next_label)
+  }
+
   proof groups_stay_whole(@failures, old @histories, @histories)
   if @keeps_failures and outcome == :failed {
     prove is_whole_groups(parts, @histories)
@@ -287,6 +299,14 @@ pub fn Evidence.merge(edit self, other: Evidence<Part>) fails TooManyRuns {
   }
 
   @next_label = relabeling.first_unused()
+  proof other.separated_parts_could_differ()
+  proof splits_stay_possible(
+    old self,
+    @histories,
+    @total,
+    part => other.tally_of(part),
+    other.total,
+  )
   proof groups_stay_whole(@failures, old @histories, @histories)
   if @keeps_failures {
     proof groups_stay_whole(other.failures, other.histories, @histories)
