@@ -134,14 +134,8 @@ fn failures_by_group(group_count: Size, failures: [Failure]) -> List<List<Size>>
 
   var failures_of = List.filled(group_count, List<Size>())
   for at, failure in failures {
-    invariant failures_of.size == group_count
-    invariant every group, positions in failures_of {
-      are_failures_of(positions, group, failures[..at])
-    }
-
     spec earlier = failures_of
     for done, group in failure.groups {
-      invariant failures_of.size == group_count
       invariant every number in 0..group_count {
         every position: Size {
           failures_of[number].has(position)

@@ -82,13 +82,7 @@ fn lead_for<Part: Key + Copy + Owned>(step: explaining.Step, groups: [Group<Part
   claim is_lead_for(result, step, groups)
 
   var tied = List<Group<Part>>()
-  for at, number in step.groups {
-    invariant tied.size == at and every done, group in tied {
-      group.parts == groups[step.groups[done]].parts
-        and group.tally == step.tally
-        and group.all_failures == step.all_failures
-    }
-
+  for number in step.groups {
     tied.push(Group {
       parts: groups[number].parts,
       tally: step.tally,

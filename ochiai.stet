@@ -208,6 +208,7 @@ pub fn Evidence.record(edit self, parts: [Part], outcome: Outcome, times: Count 
   in_these_runs = History { tally: added, label: unseen + 1 }
   var relabeling = Relabeling(@next_label)
   for at, part in parts {
+    // Each part uses at most one new label.
     invariant relabeling.first == old @next_label and relabeling.count_given() <= at
     invariant every other: Part {
       if parts[..at].has(other) {

@@ -126,6 +126,7 @@ fn splits_a_group<Part>(groups: [SavedGroup<Part>], total: SavedTally) -> Bool {
 
   var seen = List<SavedTally>()  // At most four different counts can be all or none.
   for at, group in groups {
+    // Nothing so far is split, and `seen` has just the counts so far that are all or none.
     invariant has_no_split(groups[..at], total)
     invariant every counts in seen {
       any done in groups[..at] { done.parts.size > 0 and done.tally == counts }

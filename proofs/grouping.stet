@@ -38,6 +38,4 @@ proof fn splits_stay_possible<Part: Key + Copy + Owned>(
       a.label == b.label or could_differ(a.tally, b.tally, later_total)
     }
   }
-
-  earlier.separated_parts_could_differ()
 }
