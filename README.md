@@ -130,7 +130,11 @@ as they were at that step.
 - **Counts** are exact up to 2^63 - 1 runs in all. Past that, `record` and `merge` fail with
   `TooManyRuns` and change nothing.
 - **Batches from other processes** can travel as JSON or bytes: write `json.encode(evidence)`, read
-  `json.decode<Evidence<Text>>(saved)`, and merge.
+  `json.decode<Evidence<Text>>(saved)`, and merge. If a part's type contains itself, write with
+  `json.encode_deep`.
+- **Releasing.** No type of part or key is known to stop a release. If your program has any claim of
+  its own, its release proves the package's claims again for your type of part, which takes about a
+  minute. If that ever fails, record your parts as Text or Ints, for which they're proved.
 - **The two kinds** merge in either direction. Evidence that keeps failures takes the other's kept
   ones, and counts the rest as not kept. Evidence that doesn't keeps none, so it suits batches that
   only have passes.
@@ -255,8 +259,10 @@ including near ties and runs that don't fit. Only tests cover:
 - that a lead's `passes()` and `score()` are those of its first group
 - which two parts an `AmbiguousOrder` names.
 
-test/releasing.sh and test/every_call.sh add the package to new programs, release them, and check
-their answers. The proofs alone don't show that a program can be released.
+That a program can be released is only tested. test/releasing.sh and test/every_call.sh add the
+package to new programs, release them, and check their answers. slow/own_claim.sh does so for programs
+that have a claim of their own, and for more types of part. It takes minutes, so run it by hand after
+changing a claim or a proof.
 
 Loading can't tell whether the saved runs really happened. It only catches a split group by the
 none-or-all rule under "Saving", and otherwise takes the groups on trust. Two groups that each have 2
