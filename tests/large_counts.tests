@@ -1,7 +1,6 @@
 // Takes counts of every size through recording, merging, saving and ranking together.
-import bytes
-import json
 import ochiai { Count, Evidence, FailuresNotKept, Outcome, TooManyRuns }
+import ./batches { via_bytes, via_json }
 import ./model { Part, Run, all_parts }
 
 // Counts that are drawn evenly would seldom tie or meet the limit. So each test case has one large
@@ -25,13 +24,13 @@ type Step =
   | reload_bytes(Shard)
 
 // Some evidence, beside the runs that it should describe.
-type Batch { evidence: Evidence<Part>, runs: List<Run>, keeps_failures: Bool, kept: Int = 0 }
+type Tracked { evidence: Evidence<Part>, runs: List<Run>, keeps_failures: Bool, kept: Int = 0 }
 
-fn Batch.new(keeps_failures: Bool = false) -> Batch {
-  Batch { evidence: Evidence.new(keeps_failures), runs: [], keeps_failures }
+fn Tracked.new(keeps_failures: Bool = false) -> Tracked {
+  Tracked { evidence: Evidence.new(keeps_failures), runs: [], keeps_failures }
 }
 
-fn Batch.times_for(self, amount: Amount, unit: Unit) -> Count {
+fn Tracked.times_for(self, amount: Amount, unit: Unit) -> Count {
   room = Int.max_value() - @runs.sum(run => Int(run.times))
   match amount {
     :few(count) => count
@@ -42,7 +41,7 @@ fn Batch.times_for(self, amount: Amount, unit: Unit) -> Count {
   }
 }
 
-fn Batch.record(edit self, run: Run) {
+fn Tracked.record(edit self, run: Run) {
   if model.fit(@runs + [run]) {
     @evidence.record(run.parts, run.outcome, run.times)
     @runs.push(run)
@@ -52,7 +51,7 @@ fn Batch.record(edit self, run: Run) {
   }
 }
 
-fn Batch.merge(edit self, other: Batch) {
+fn Tracked.merge(edit self, other: Tracked) {
   if model.fit(@runs + other.runs) {
     @evidence.merge(other.evidence)
     @runs += other.runs
@@ -62,7 +61,7 @@ fn Batch.merge(edit self, other: Batch) {
   }
 }
 
-fn Batch.expect_model(self) {
+fn Tracked.expect_model(self) {
   expect @evidence.total == model.total(@runs)
   for a in all_parts {
     expect @evidence.tally_of(a) == model.tally_of(@runs, a)
@@ -85,7 +84,7 @@ fn Batch.expect_model(self) {
   @expect_comparisons(self)
 }
 
-fn Batch.expect_what_is_left_and_leads(self) {
+fn Tracked.expect_what_is_left_and_leads(self) {
   expect @evidence.keeps_failures == @keeps_failures
   not_kept = model.total(@runs).failed - @kept
   if not_kept > 0 {
@@ -103,7 +102,7 @@ fn Batch.expect_what_is_left_and_leads(self) {
 }
 
 // Compares each group here with each in `other`.
-fn Batch.expect_comparisons(self, other: Batch) {
+fn Tracked.expect_comparisons(self, other: Tracked) {
   ours = @evidence.ranking() else return
   theirs = other.evidence.ranking() else return
   for a in ours {
@@ -128,7 +127,7 @@ test "so do they with both kinds of evidence" (steps: List<Step>, unit: Unit) {
 }
 
 fn expect_model_throughout(steps: [Step], unit: Unit, keep_failures: [Bool; 3]) {
-  var shards = keep_failures.map(keeps => Batch.new(keeps))
+  var shards = keep_failures.map(keeps => Tracked.new(keeps))
   for step in steps {
     changed = match step {
       :record(into, parts, outcome, amount) => {
@@ -138,17 +137,16 @@ fn expect_model_throughout(steps: [Step], unit: Unit, keep_failures: [Bool; 3]) 
       }
       // The source starts again, so that the model's lists don't keep doubling.
       :merge(into, source) => {
-        merged = replace(edit shards[source], Batch.new(keep_failures[source]))
+        merged = replace(edit shards[source], Tracked.new(keep_failures[source]))
         shards[into].merge(merged)
         into
       }
       :reload_json(at) => {
-        shards[at].evidence = json.decode<Evidence<Part>>(json.encode(shards[at].evidence))
+        shards[at].evidence = via_json(shards[at].evidence)
         at
       }
       :reload_bytes(at) => {
-        shards[at].evidence = bytes.try_decode<Evidence<Part>>(bytes.encode(shards[at].evidence))
-          else panic("it was just written")
+        shards[at].evidence = via_bytes(shards[at].evidence)
         at
       }
     }
@@ -169,16 +167,16 @@ test "a few runs settle the ties among very many" (
   keeps_failures: Bool,
 ) {
   scale = unit / max(many.size, 1)
-  var batch = Batch.new(keeps_failures), late = Batch.new(keeps_failures)
-  for run in many { batch.record(Run { ..run, times: run.times * scale }) }
-  batch.expect_model()
+  var tracked = Tracked.new(keeps_failures), late = Tracked.new(keeps_failures)
+  for run in many { tracked.record(Run { ..run, times: run.times * scale }) }
+  tracked.expect_model()
 
-  earlier = copy batch
+  earlier = copy tracked
   for run in few { late.record(run) }
-  batch.merge(late)
-  batch.expect_model()
+  tracked.merge(late)
+  tracked.expect_model()
 
   // So few runs move each score by less than a float could show.
-  batch.expect_comparisons(earlier)
-  earlier.expect_comparisons(batch)
+  tracked.expect_comparisons(earlier)
+  earlier.expect_comparisons(tracked)
 }

@@ -1,7 +1,7 @@
-import bytes
 import json
 import ochiai { Evidence, FailuresNotKept, NameClash, Tally, TooManyRuns }
 import random
+import ./batches { via_bytes, via_json }
 import ./cases { evidence_a, shown, shown_leads }
 import ./model { Part, Run, SmallRun, all_parts, evidence_of }
 
@@ -81,11 +81,7 @@ test "the new parts can be of another type, and the rule only sees parts that we
 
 test "kept failures follow the new names, through saving and further runs" {
   renamed = evidence_a().renamed(name => name.upper_ascii())
-  var evidence = each(
-    renamed,
-    json.decode<Evidence<Text>>(json.encode(renamed)),
-    bytes.try_decode<Evidence<Text>>(bytes.encode(renamed)) else panic("it was just written"),
-  )
+  var evidence = each(renamed, via_json(renamed), via_bytes(renamed))
 
   expect shown_leads(evidence.leads()) == ["CACHE: 6/0, 0.87", "FONT: 2/0, 1.00", "0 unexplained"]
   expect shown(evidence.ranking_without(["CACHE"]))[0] == "FONT: 2/0 of 2, 1.00"
@@ -194,7 +190,7 @@ fn expect_model(runs: [Run], keeps_failures: Bool, names: [Part], later: [Run]) 
 
   expect renamed.keeps_failures == keeps_failures
   expect_evidence_of(expected, renamed)
-  expect_evidence_of(expected, json.decode<Evidence<Part>>(json.encode(renamed)))
+  expect_evidence_of(expected, via_json(renamed))
 
   var receiver = evidence_of(later, keeps_failures)
   receiver.merge(renamed)

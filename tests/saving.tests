@@ -3,6 +3,7 @@ import codec
 import json { Json }
 import ochiai { Count, Evidence, Outcome, Tally, TooManyRuns }
 import random
+import ./batches { Counts, via_bytes, via_json }
 import ./model { Part, SmallRun, evidence_of }
 
 test "evidence is saved as its total and its groups" {
@@ -27,7 +28,7 @@ test "evidence is saved as its total and its groups" {
 test "the largest count reads back" {
   var evidence = Evidence<Text>.new()
   evidence.record(["a"], :failed, times: Int.max_value())
-  loaded = json.decode<Evidence<Text>>(json.encode(evidence))
+  loaded = via_json(evidence)
   expect loaded.tally_of("a") == Tally { failed: Int.max_value() }
 }
 
@@ -67,17 +68,16 @@ test "a field that the package doesn't know is skipped" {
   expect json.decode<Evidence<Text>>(saved).total == Tally { failed: 1 }
 }
 
-// What some other writer might send.
-data Batch<Counts> { total: Counts, groups: List<Counts> = [] }
-Batch<Counts: Bytes<For>> is Bytes
-data BothCounts is Bytes { failed: Int, passed: Int }
+// A batch with no groups, whose total may lack a count.
+data OnlyTotal<Total> { total: Total, groups: List<Total> = [] }
+OnlyTotal<Total: Bytes<For>> is Bytes
 data OnlyPassed is Bytes { passed: Int }
 
 test "a count that's missing from bytes is refused too" {
-  whole = bytes.encode(Batch { total: BothCounts { failed: 3, passed: 1 } })
+  whole = bytes.encode(OnlyTotal { total: Counts { failed: 3, passed: 1 } })
   expect bytes.try_decode<Evidence<Text>>(whole)?.total == Tally { failed: 3, passed: 1 }
 
-  partial = bytes.encode(Batch { total: OnlyPassed { passed: 1 } })
+  partial = bytes.encode(OnlyTotal { total: OnlyPassed { passed: 1 } })
   expect bytes.try_decode<Evidence<Text>>(partial) is none
 }
 
@@ -106,10 +106,9 @@ test "evidence that's read back can be added to" (
   second: List<SmallRun>,
   last: SmallRun,
 ) {
-  var evidence = json.decode<Evidence<Part>>(json.encode(evidence_of(first)))
+  var evidence = via_json(evidence_of(first))
   evidence.record(last.parts, last.outcome, last.times)
-  sent = bytes.encode(evidence_of(second))
-  evidence.merge(bytes.try_decode<Evidence<Part>>(sent) else panic("it was just written"))
+  evidence.merge(via_bytes(evidence_of(second)))
   expect evidence.ranking() == model.ranking(first + second + [last])
 }
 
@@ -118,10 +117,7 @@ fn expect_reads_back<P: Key + Copy + Owned + Json + Bytes<bytes.Anywhere>>(
   evidence: Evidence<P>,
   parts: [P],
 ) {
-  from_json = json.decode<Evidence<P>>(json.encode(evidence))
-  from_bytes =
-    bytes.try_decode<Evidence<P>>(bytes.encode(evidence)) else panic("it was just written")
-  for loaded in [from_json, from_bytes] {
+  for loaded in [via_json(evidence), via_bytes(evidence)] {
     expect loaded.total == evidence.total and loaded.keeps_failures == evidence.keeps_failures
     if evidence.keeps_failures {
       expect loaded.leads_by(part => parts.find(part) else panic("all are listed"))

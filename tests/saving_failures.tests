@@ -1,16 +1,9 @@
-import bytes { Bytes }
+import bytes
 import codec
-import json { Json }
+import json
 import ochiai { Evidence, FailuresNotKept }
+import ./batches { entry, failure_entries, load, via_bytes, via_json }
 import ./cases { a_without_cache, evidence_a, leads_of_a, ranking_of_a, shown, shown_leads }
-
-fn via_json(evidence: Evidence<Text>) -> Evidence<Text> {
-  json.decode<Evidence<Text>>(json.encode(evidence))
-}
-
-fn via_bytes(evidence: Evidence<Text>) -> Evidence<Text> {
-  bytes.try_decode<Evidence<Text>>(bytes.encode(evidence)) else panic("it was just written")
-}
 
 test "each different failure is saved once, after the groups" {
   var evidence = Evidence<Text>.new(keeps_failures: true), batch = Evidence<Text>.new(true)
@@ -129,26 +122,10 @@ test "a saved failure is read as `record` would take it" {
   expect json.encode(json.decode<Evidence<Text>>(saved)) == json.encode(evidence_a())
 }
 
-// What some other writer might send.
-data Batch is Json, Bytes { total: Counts, groups: List<Entry> }
-data Counts { failed: Int, passed: Int = 0 }
-data Entry { parts: List<Text>, tally: Counts }
-
 // One group, of a, b and c, was in `failed` of 5 failures. One run is kept, which failed twice.
 fn loads(parts: List<Text>, failed: Int) -> Bool {
-  batch = Batch {
-    total: Counts { failed: 5, passed: 1 },
-    groups: [
-      Entry { parts: ["a", "b", "c"], tally: Counts { failed, passed: 1 } },
-      Entry { parts: [], tally: Counts { failed: 0 } },
-      Entry { parts: [], tally: Counts { failed: 3 } },
-      Entry { parts, tally: Counts { failed: 2 } },
-    ],
-  }
-
-  from_json = json.try_decode<Evidence<Text>>(json.encode(batch))
-  expect (bytes.try_decode<Evidence<Text>>(bytes.encode(batch)) is none) == (from_json is none)
-  from_json is not none
+  group = entry(["a", "b", "c"], failed, 1)
+  load(5, 1, [group] + failure_entries(not_kept: 3, kept: [entry(parts, 2, 0)])) is not none
 }
 
 test "a group may have been in any of the failures that weren't kept, but in no others" {

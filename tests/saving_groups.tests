@@ -1,30 +1,11 @@
 // Batches that another program wrote, which may have split a group.
-import bytes { Bytes }
-import json { Json }
-import ochiai { Evidence }
+import ./batches { Entry, entry, failure_entries, load }
 import ./cases { shown }
-
-data Batch is Json, Bytes { total: Counts, groups: List<Entry> }
-data Counts { failed: Int, passed: Int }
-data Entry { parts: List<Text>, tally: Counts }
-
-fn entry(parts: List<Text>, failed: Int, passed: Int) -> Entry {
-  Entry { parts, tally: Counts { failed, passed } }
-}
-
-// Loads a batch with this total, and expects JSON and bytes to agree.
-fn load(failed: Int, passed: Int, groups: List<Entry>) -> Evidence<Text>? {
-  batch = Batch { total: Counts { failed, passed }, groups }
-  from_json = json.try_decode<Evidence<Text>>(json.encode(batch))
-  from_bytes = bytes.try_decode<Evidence<Text>>(bytes.encode(batch))
-  expect json.encode(from_json) == json.encode(from_bytes)
-  from_json
-}
 
 test "a batch that splits parts that it shows were in the same runs is refused" {
   split: List<Entry> = [entry(["a"], 2, 0), entry(["b"], 2, 0)]
   expect load(2, 0, split) is none
-  expect load(2, 0, split + [entry([], 0, 0), entry([], 0, 0), entry(["a", "b"], 2, 0)]) is none
+  expect load(2, 0, split + failure_entries(not_kept: 0, kept: [entry(["a", "b"], 2, 0)])) is none
 
   for (failed, passed) in [(2, 0), (0, 5), (2, 5)] {
     expect load(2, 5, [entry(["a"], failed, passed), entry(["b"], failed, passed)]) is none
