@@ -1,7 +1,8 @@
 // The two bodies of evidence that the owner's cases are about, and a short way to write an answer.
 import ochiai { Evidence, Group, Leads }
 
-pub fn evidence_a() -> Evidence<Text> {
+// Both cache and font are faulty. Cache fails more often, which hides font in the ranking.
+pub fn two_faults() -> Evidence<Text> {
   var evidence = Evidence<Text>.new(keeps_failures: true)
   evidence.record(["main", "parse", "cache"], :failed, times: 6)
   evidence.record(["main", "parse"], :passed, times: 2)
@@ -10,7 +11,9 @@ pub fn evidence_a() -> Evidence<Text> {
   evidence
 }
 
-pub fn evidence_b() -> Evidence<Text> {
+// Once a's failures are set aside, b, y and the group of x and z all tie, and all but b are in the
+// same failure. Two failures have no parts.
+pub fn tied_suspects() -> Evidence<Text> {
   var evidence = Evidence<Text>.new(keeps_failures: true)
   evidence.record(["a"], :failed, times: 5)
   evidence.record(["a", "y"], :failed)
@@ -41,9 +44,9 @@ pub fn shown_leads(answer: Leads<Text>) -> List<Text> {
   lines
 }
 
-pub const leads_of_a: List<Text> = ["cache: 6/0, 0.87", "font: 2/0, 1.00", "0 unexplained"]
+pub const two_faults_leads: List<Text> = ["cache: 6/0, 0.87", "font: 2/0, 1.00", "0 unexplained"]
 
-pub const ranking_of_a: List<Text> = [
+pub const two_faults_ranking: List<Text> = [
   "cache: 6/0 of 8, 0.87",
   "main: 8/6 of 8, 0.76",
   "parse: 6/2 of 8, 0.75",
@@ -51,7 +54,7 @@ pub const ranking_of_a: List<Text> = [
   "render: 2/4 of 8, 0.29",
 ]
 
-pub const a_without_cache: List<Text> = [
+pub const two_faults_without_cache: List<Text> = [
   "font: 2/0 of 2, 1.00",
   "render: 2/4 of 2, 0.58",
   "main: 2/6 of 2, 0.50",

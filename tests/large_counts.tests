@@ -62,14 +62,7 @@ fn Tracked.merge(edit self, other: Tracked) {
 }
 
 fn Tracked.expect_model(self) {
-  expect @evidence.total == model.total(@runs)
-  for a in all_parts {
-    expect @evidence.tally_of(a) == model.tally_of(@runs, a)
-    for b in all_parts {
-      expect @evidence.separates(a, b) == model.separates(@runs, a, b)
-    }
-  }
-
+  model.expect_counts_of(@runs, @evidence)
   expect @evidence.ranking() == model.ranking(@runs)
   expect @evidence.ranking_by(part => -part) == model.ranking(@runs, all_parts.reversed())
   @expect_what_is_left_and_leads()

@@ -1,16 +1,18 @@
 import ochiai { AmbiguousOrder, Evidence, FailuresNotKept, TooManyRuns }
 import random
-import ./cases { evidence_a, evidence_b, leads_of_a, ranking_of_a, shown, shown_leads }
+import ./cases {
+  shown, shown_leads, tied_suspects, two_faults, two_faults_leads, two_faults_ranking,
+}
 import ./model { Run, SmallRun, all_parts, evidence_of }
 
 test "each fault gets a lead" {
-  evidence = evidence_a()
-  expect shown_leads(evidence.leads()) == leads_of_a
-  expect shown(evidence.ranking()) == ranking_of_a
+  evidence = two_faults()
+  expect shown_leads(evidence.leads()) == two_faults_leads
+  expect shown(evidence.ranking()) == two_faults_ranking
 }
 
 test "README.md's example with two faults prints what it says" {
-  evidence = evidence_a()
+  evidence = two_faults()
   ranking = evidence.ranking() else panic("a run failed")
   left = evidence.ranking_without(["cache"]) else panic("a failure is left")
   expect ranking.map(group => group.parts[0]).join(", ") == "cache, main, parse, font, render"
@@ -21,7 +23,7 @@ test "README.md's example with two faults prints what it says" {
 }
 
 test "groups that tie in the same failures left share a lead, and other ties follow the order" {
-  evidence = evidence_b()
+  evidence = tied_suspects()
   expect shown_leads(evidence.leads())
     == ["a: 6/0, 0.77", "b: 1/0, 0.50", "x z | y: 1/0, 0.58", "2 unexplained"]
   expect shown_leads(evidence.leads_by(name => -Int(name[0])))

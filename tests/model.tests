@@ -34,6 +34,15 @@ pub fn separates(runs: [Run], a: Part, b: Part) -> Bool {
   runs.any(run => run.times > 0 and run.parts.has(a) != run.parts.has(b))
 }
 
+// Expects the real package's evidence to have the counts and separations of these runs.
+pub fn expect_counts_of(runs: [Run], evidence: Evidence<Part>) {
+  expect evidence.total == total(runs)
+  for a in all_parts {
+    expect evidence.tally_of(a) == tally_of(runs, a)
+    for b in all_parts { expect evidence.separates(a, b) == separates(runs, a, b) }
+  }
+}
+
 // Returns the runs as they'd have been recorded under the new names.
 pub fn renamed(runs: [Run], rule: pure fn(Part) -> Part) -> List<Run> {
   runs.map(run => Run { ..run, parts: run.parts.map(rule) })

@@ -1,5 +1,5 @@
 import ochiai { Evidence, Tally, TooManyRuns }
-import ./model { SmallRun, all_parts, evidence_of }
+import ./model { SmallRun, evidence_of }
 
 test "a part that's listed twice counts once" {
   var evidence = Evidence<Text>.new()
@@ -45,12 +45,5 @@ test "runs that don't fit are refused, and change nothing" {
 }
 
 test "counts and separations agree with the model" (runs: List<SmallRun>) {
-  evidence = evidence_of(runs)
-  expect evidence.total == model.total(runs)
-  for a in all_parts {
-    expect evidence.tally_of(a) == model.tally_of(runs, a)
-    for b in all_parts {
-      expect evidence.separates(a, b) == model.separates(runs, a, b)
-    }
-  }
+  model.expect_counts_of(runs, evidence_of(runs))
 }

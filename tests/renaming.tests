@@ -2,7 +2,7 @@ import json
 import ochiai { Evidence, FailuresNotKept, NameClash, Tally, TooManyRuns }
 import random
 import ./batches { via_bytes, via_json }
-import ./cases { evidence_a, shown, shown_leads }
+import ./cases { shown, shown_leads, two_faults }
 import ./model { Part, Run, SmallRun, all_parts, evidence_of }
 
 fn without_folder(path: Text) -> Text { path.cut('/').1 else path }
@@ -80,7 +80,7 @@ test "the new parts can be of another type, and the rule only sees parts that we
 }
 
 test "kept failures follow the new names, through saving and further runs" {
-  renamed = evidence_a().renamed(name => name.upper_ascii())
+  renamed = two_faults().renamed(name => name.upper_ascii())
   var evidence = each(renamed, via_json(renamed), via_bytes(renamed))
 
   expect shown_leads(evidence.leads()) == ["CACHE: 6/0, 0.87", "FONT: 2/0, 1.00", "0 unexplained"]
@@ -156,13 +156,8 @@ test "a clash is refused because different runs can leave the same evidence" {
 }
 
 fn expect_evidence_of(runs: [Run], evidence: Evidence<Part>) {
-  expect evidence.total == model.total(runs) and evidence.ranking() == model.ranking(runs)
-  for a in all_parts {
-    expect evidence.tally_of(a) == model.tally_of(runs, a)
-    for b in all_parts {
-      expect evidence.separates(a, b) == model.separates(runs, a, b)
-    }
-  }
+  model.expect_counts_of(runs, evidence)
+  expect evidence.ranking() == model.ranking(runs)
 
   if not evidence.keeps_failures {
     expect evidence.failures_not_kept() == evidence.total.failed

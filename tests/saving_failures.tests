@@ -3,7 +3,9 @@ import codec
 import json
 import ochiai { Evidence, FailuresNotKept }
 import ./batches { entry, failure_entries, load, via_bytes, via_json }
-import ./cases { a_without_cache, evidence_a, leads_of_a, ranking_of_a, shown, shown_leads }
+import ./cases {
+  shown, shown_leads, two_faults, two_faults_leads, two_faults_ranking, two_faults_without_cache,
+}
 
 test "each different failure is saved once, after the groups" {
   var evidence = Evidence<Text>.new(keeps_failures: true), batch = Evidence<Text>.new(true)
@@ -50,11 +52,11 @@ test "batches of both kinds give the same answers, in any order" {
     plain.merge(batches[at])
   }
 
-  expect shown(keeping.ranking()) == ranking_of_a
-  expect shown(keeping.ranking_without(["cache"])) == a_without_cache
-  expect shown_leads(keeping.leads()) == leads_of_a
+  expect shown(keeping.ranking()) == two_faults_ranking
+  expect shown(keeping.ranking_without(["cache"])) == two_faults_without_cache
+  expect shown_leads(keeping.leads()) == two_faults_leads
 
-  expect shown(plain.ranking()) == ranking_of_a
+  expect shown(plain.ranking()) == two_faults_ranking
   expect plain.ranking_without(["cache"]) fails FailuresNotKept { count: 8 }
   expect plain.leads() fails FailuresNotKept { count: 8 }
 }
@@ -62,7 +64,7 @@ test "batches of both kinds give the same answers, in any order" {
 test "an older batch still loads, and its failures stay not kept" {
   older = `{"total":{"failed":3,"passed":1},`
     + `"groups":[{"parts":["font"],"tally":{"failed":3,"passed":1}}]}`
-  var merged = evidence_a()
+  var merged = two_faults()
   merged.merge(json.decode<Evidence<Text>>(older))
 
   for evidence in [merged, via_json(merged), via_bytes(merged)] {
@@ -73,8 +75,8 @@ test "an older batch still loads, and its failures stay not kept" {
   }
 }
 
-fn altered_a(from: Str, to: Str) -> Text {
-  saved = json.encode(evidence_a())
+fn altered_two_faults(from: Str, to: Str) -> Text {
+  saved = json.encode(two_faults())
   expect saved.count(from) == 1
   saved.replace(from, to)
 }
@@ -94,7 +96,7 @@ test "a kept failure that disagrees with the counts, or lacks a count, is refuse
     (`"font"`, `"font","cache"`),
     (`"font"`, `"font","nowhere"`),
   )
-  saved = altered_a(font_failure, font_failure.replace(from, to))
+  saved = altered_two_faults(font_failure, font_failure.replace(from, to))
   expect json.decode<Evidence<Text>>(saved) fails json.Error { .. }
 }
 
@@ -105,7 +107,7 @@ test "a wrong or missing count of the failures that weren't kept is refused" {
     `{"parts":[],"tally":{"failed":0,"passed":1}},`,
     `{"parts":["font"],"tally":{"failed":0,"passed":0}},`,
   )
-  saved = altered_a(divider + divider, divider + not_kept)
+  saved = altered_two_faults(divider + divider, divider + not_kept)
   expect json.decode<Evidence<Text>>(saved) fails json.Error { .. }
 
   only_divider = `{"total":{"failed":0,"passed":0},"groups":[` + divider.trim_suffix(",") + `]}`
@@ -113,13 +115,13 @@ test "a wrong or missing count of the failures that weren't kept is refused" {
 }
 
 test "a saved failure is read as `record` would take it" {
-  saved = altered_a(
+  saved = altered_two_faults(
     font_failure,
     `{"parts":["font","main","render","font"],"tally":{"failed":1,"passed":0}},`
       + `{"parts":["cache"],"tally":{"failed":0,"passed":0}},`
       + `{"parts":["main","render","font"],"tally":{"failed":1,"passed":0}}`,
   )
-  expect json.encode(json.decode<Evidence<Text>>(saved)) == json.encode(evidence_a())
+  expect json.encode(json.decode<Evidence<Text>>(saved)) == json.encode(two_faults())
 }
 
 // One group, of a, b and c, was in `failed` of 5 failures. One run is kept, which failed twice.

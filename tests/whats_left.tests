@@ -1,28 +1,28 @@
 import ochiai { AmbiguousOrder, Evidence, FailuresNotKept }
 import random
-import ./cases { a_without_cache, evidence_a, evidence_b, ranking_of_a, shown }
+import ./cases { shown, tied_suspects, two_faults, two_faults_ranking, two_faults_without_cache }
 import ./model { Part, SmallRun, all_parts, evidence_of }
 
 test "setting aside the first fault's failures shows the second" {
-  evidence = evidence_a()
-  expect shown(evidence.ranking()) == ranking_of_a
-  expect shown(evidence.ranking_without(["cache"])) == a_without_cache
-  expect shown(evidence.ranking_without(["parse", "parse", "nowhere"])) == a_without_cache
-  expect shown(evidence.ranking_without([])) == ranking_of_a
+  evidence = two_faults()
+  expect shown(evidence.ranking()) == two_faults_ranking
+  expect shown(evidence.ranking_without(["cache"])) == two_faults_without_cache
+  expect shown(evidence.ranking_without(["parse", "parse", "nowhere"])) == two_faults_without_cache
+  expect shown(evidence.ranking_without([])) == two_faults_ranking
   expect evidence.ranking_without(["main"]) is none
   expect evidence.ranking_without(["cache", "font"]) is none
-  expect shown(evidence.ranking()) == ranking_of_a
+  expect shown(evidence.ranking()) == two_faults_ranking
 }
 
 test "a group of what's left is compared with one of the whole ranking by its own score" {
-  some([cache, ..]) = evidence_a().ranking() else panic("some runs failed")
-  some([font, ..]) = evidence_a().ranking_without(["cache"]) else panic("some failures are left")
+  some([cache, ..]) = two_faults().ranking() else panic("some runs failed")
+  some([font, ..]) = two_faults().ranking_without(["cache"]) else panic("some failures are left")
   expect cache.parts == ["cache"] and font.parts == ["font"]
   expect font.outscores(cache) and not cache.outscores(font)
 }
 
 test "parts stay apart even if only a run that's set aside separated them" {
-  expect shown(evidence_b().ranking_without(["a"])) == [
+  expect shown(tied_suspects().ranking_without(["a"])) == [
     "b: 1/0 of 4, 0.50",
     "x z: 1/0 of 4, 0.50",
     "y: 1/0 of 4, 0.50",
@@ -44,7 +44,7 @@ test "a key that leaves two parts tied is refused, even if no failure is left" {
   var evidence = Evidence<Text>.new(keeps_failures: true)
   evidence.record(["a", "b"], each(:passed, :failed))
   expect evidence.ranking_without_by(["a"], name => name.size) fails AmbiguousOrder { .. }
-  expect evidence_b().ranking_without_by(["a"], name => name.size) fails AmbiguousOrder { .. }
+  expect tied_suspects().ranking_without_by(["a"], name => name.size) fails AmbiguousOrder { .. }
 }
 
 test "what's left is refused once a failure hasn't been kept, even one that would be set aside" {
