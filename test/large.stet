@@ -3,6 +3,7 @@
 import bytes
 import ochiai { Evidence, Outcome }
 import random
+import ./helpers/timing { timed }
 
 const block_count = 200_000
 const lines_per_block = 5
@@ -21,12 +22,6 @@ fn run_test(number: Int) -> (List<Int>, Outcome) {
   var rng = random.new(u64(number))
   blocks = List.filled_by(blocks_per_test, _ => rng.below(block_count))
   (blocks.flat_map(lines_of), if blocks.has(faulty_block) { :failed } else { :passed })
-}
-
-fn timed<E>(stage: Str, work: fn() fails E) fails E {
-  start = Clock.monotonic()
-  work()
-  Console.print("{stage}: {(Clock.monotonic() - start).ms()} ms")
 }
 
 fn main() {
@@ -48,8 +43,7 @@ fn main() {
     },
   )
 
-  var groups = List<ochiai.Group<Int>>()
-  timed("rank", () => groups = whole.ranking() else panic("no test failed"))
+  groups = timed("rank", () => whole.ranking()) else panic("no test failed")
   Console.print("{groups.sum(group => Int(group.parts.size))} lines in {groups.size} groups")
 
   if groups[0].parts != lines_of(faulty_block) { panic("the fault isn't ranked first") }

@@ -3,18 +3,7 @@
 import bytes
 import ochiai { Evidence, Leads }
 import random
-
-// Each answer should take seconds at most. This leaves room for a slow or busy machine.
-const time_limit = 20s
-
-fn timed<T, E>(stage: Str, work: fn() -> T fails E) -> T fails E {
-  start = Clock.monotonic()
-  answer = work()
-  taken = Clock.monotonic() - start
-  Console.print("{stage}: {taken.ms()} ms")
-  if taken > time_limit { panic("that took too long") }
-  answer
-}
+import ./helpers/timing { timed }
 
 fn check_all_explained(answer: Leads<Int>, failures: Int) {
   if answer.unexplained > 0 or answer.leads.sum(lead => Int(lead.explains())) != failures {

@@ -1,19 +1,13 @@
 // Renames a million parts, from numbers to text and back, and prints how long that took.
 import ochiai { Evidence }
 import random
+import ./helpers/timing { timed }
 
 const part_count = 1_000_000
 
-// Renaming should take seconds at most. This leaves room for a slow or busy machine.
-const time_limit = 20s
-
-fn timed<T, E>(stage: Str, work: fn() -> T fails E) -> T {
-  start = Clock.monotonic()
-  answer = work() catch _ { panic("the rule was refused") }
-  taken = Clock.monotonic() - start
-  Console.print("{stage}: {taken.ms()} ms")
-  if taken > time_limit { panic("that took too long") }
-  answer
+// This catches its clash, since `main` can't fail with a NameClash of both Ints and Text.
+fn as_paths(lines: Evidence<Int>) -> Evidence<Text> {
+  lines.renamed(line => "worker1/src/main.c:{line}") catch _ { panic("the rule was refused") }
 }
 
 fn line_in(name: Text) -> Int {
@@ -29,7 +23,7 @@ fn main() {
     lines.record(parts, if number % 10 == 0 { :failed } else { :passed })
   }
 
-  paths = timed("numbers to text", () => lines.renamed(line => "worker1/src/main.c:{line}"))
+  paths = timed("numbers to text", () => as_paths(lines))
   names = timed("text to text", () => paths.renamed(path => Text(path.trim_prefix("worker1/"))))
   back = timed("text to numbers", () => names.renamed(line_in))
   if back.ranking() != lines.ranking() or back.leads() != lines.leads() {
