@@ -28,6 +28,11 @@ pub fn failure_entries(not_kept: Int, kept: List<Entry>) -> List<Entry> {
   [divider, entry([], not_kept, 0)] + kept
 }
 
+// Returns the entries that this evidence is saved with.
+pub fn entries_of(evidence: Evidence<Text>) -> List<Entry> {
+  json.decode<Batch>(json.encode(evidence)).groups
+}
+
 // Loads a batch with this total, and expects JSON and bytes to agree.
 pub fn load(failed: Int, passed: Int, entries: List<Entry>) -> Evidence<Text>? {
   batch = Batch { total: Counts { failed, passed }, groups: entries }

@@ -24,19 +24,23 @@ pub fn tied_suspects() -> Evidence<Text> {
   evidence
 }
 
+fn shown_parts<Part: Shown>(group: Group<Part>) -> Text {
+  group.parts.map(part => "{part}").join(" ")
+}
+
 // Writes each group as its parts, its failed/passed runs, all the failures and its score.
 pub fn shown<Part: Shown>(ranking: List<Group<Part>>?) -> List<Text> {
   groups = ranking else return ["no ranking"]
   groups.map(group => {
     counts = "{group.tally.failed}/{group.tally.passed} of {group.all_failures}"
-    "{group.parts.map(part => "{part}").join(" ")}: {counts}, {group.score().to_fixed(2)}"
+    "{shown_parts(group)}: {counts}, {group.score().to_fixed(2)}"
   })
 }
 
 // Writes each lead as its groups, the failures that it explains, its passes and its score.
-pub fn shown_leads(answer: Leads<Text>) -> List<Text> {
+pub fn shown_leads<Part: Shown>(answer: Leads<Part>) -> List<Text> {
   var lines = answer.leads.map(lead => {
-    groups = lead.groups.map(group => group.parts.join(" ")).join(" | ")
+    groups = lead.groups.map(group => shown_parts(group)).join(" | ")
     "{groups}: {lead.explains()}/{lead.passes()}, {lead.score().to_fixed(2)}"
   })
 

@@ -7,6 +7,8 @@ import ./model { Part, Run, SmallRun, all_parts, evidence_of }
 
 fn without_folder(path: Text) -> Text { path.cut('/').1 else path }
 
+fn last_name(path: Text) -> Text { path.cut_last('/').1 else path }
+
 fn first_worker() -> Evidence<Text> {
   var batch = Evidence<Text>.new(keeps_failures: true)
   batch.record(["w1/parse", "w1/cache"], :failed, times: 2)
@@ -140,6 +142,19 @@ test "parts that a run separates can't share a name, so batches are renamed befo
   expect merged.renamed(without_folder) fails NameClash { a: "w1/parse", b: "w2/parse" }
   expect "{NameClash { a: 1, b: 2 }}"
     == "the rule gives one name to two parts that weren't in the same runs"
+}
+
+test "a rule is only checked within a batch, so it can join parts of different batches" {
+  var first = Evidence<Text>.new(keeps_failures: true), second = copy first
+  first.record(["w1/db/util"], :failed)
+  second.record(["w2/net/util"], :passed, times: 8)
+
+  var evidence = first.renamed(last_name)
+  evidence.merge(second.renamed(last_name))
+  expect shown(evidence.ranking()) == ["util: 1/8 of 1, 0.33"]
+
+  first.merge(second)
+  expect first.renamed(last_name) fails NameClash { a: "w1/db/util", b: "w2/net/util" }
 }
 
 // Joining a and b should give 2 passes in the first, and 3 in the second.

@@ -4,6 +4,7 @@ import json { Json }
 import ochiai { Count, Evidence, Outcome, Tally, TooManyRuns }
 import random
 import ./batches { Counts, via_bytes, via_json }
+import ./cases { shown, shown_leads }
 import ./model { Part, SmallRun, evidence_of }
 
 test "evidence is saved as its total and its groups" {
@@ -167,6 +168,21 @@ Suspect is Json, Bytes
 
 test "a part of the user's own type reads back" (parts: List<Suspect>, runs: List<Picked>) {
   expect_any_runs_read_back(parts, runs)
+}
+
+type Tree = leaf(Int) | node(List<Tree>)
+Tree is Json
+
+test "a part whose type contains itself reads back" {
+  var evidence = Evidence<Tree>.new(keeps_failures: true)
+  evidence.record([:leaf(1), :node([:leaf(2), :node([])])], :failed, times: 3)
+  evidence.record([:leaf(1)], :passed)
+
+  loaded = json.decode<Evidence<Tree>>(json.encode_deep(evidence))
+  expect shown(loaded.ranking_by(tree => "{tree}"))
+    == ["node([leaf(2), node([])]): 3/0 of 3, 1.00", "leaf(1): 3/1 of 3, 0.87"]
+  expect shown_leads(loaded.leads_by(tree => "{tree}"))
+    == ["node([leaf(2), node([])]): 3/0, 1.00", "0 unexplained"]
 }
 
 test "hundreds of groups read back" {

@@ -2,7 +2,7 @@ import bytes
 import codec
 import json
 import ochiai { Evidence, FailuresNotKept }
-import ./batches { entry, failure_entries, load, via_bytes, via_json }
+import ./batches { Entry, entries_of, entry, failure_entries, load, via_bytes, via_json }
 import ./cases {
   shown, shown_leads, two_faults, two_faults_leads, two_faults_ranking, two_faults_without_cache,
 }
@@ -28,6 +28,33 @@ test "each different failure is saved once, after the groups" {
       + "82182fa5e600006082182fa5e60500624161416282182fa5e60501"
   for size in 0..sent.size {
     expect bytes.try_decode<Evidence<Text>>(sent[..size]) is none
+  }
+}
+
+test "evidence that's merged with itself has each failure twice, and still saves it once" {
+  var evidence = Evidence<Text>.new(keeps_failures: true)
+  evidence.record(["a", "b"], :failed, times: 3)
+  evidence.record(["c"], :failed)
+  evidence.record(["b"], :passed)
+  evidence.merge(evidence)
+
+  expect shown_leads(evidence.leads()) == ["a: 6/0, 0.87", "c: 2/0, 1.00", "0 unexplained"]
+  expect shown(evidence.ranking_without(["a"]))
+    == ["c: 2/0 of 2, 1.00", "a: 0/0 of 2, 0.00", "b: 0/2 of 2, 0.00"]
+  expect entries_of(evidence)
+    == [entry(["a"], 6, 0), entry(["b"], 6, 2), entry(["c"], 2, 0)]
+      + failure_entries(not_kept: 0, kept: [entry(["a", "b"], 6, 0), entry(["c"], 2, 0)])
+}
+
+test "groups and failures are saved in the order that they arrived, which changes no answer" {
+  arrivals: List<Text> = each(["a", "b"], ["b", "a"])
+  var evidence = Evidence<Text>.new(keeps_failures: true)
+  for part in arrivals { evidence.record([part], :failed) }
+
+  in_order = arrivals.map(part => entry([part], 1, 0))
+  expect entries_of(evidence) == in_order + failure_entries(not_kept: 0, kept: in_order)
+  for loaded in [via_json(evidence), via_bytes(evidence)] {
+    expect shown_leads(loaded.leads()) == ["a: 1/0, 0.71", "b: 1/0, 1.00", "0 unexplained"]
   }
 }
 
@@ -122,6 +149,13 @@ test "a saved failure is read as `record` would take it" {
       + `{"parts":["main","render","font"],"tally":{"failed":1,"passed":0}}`,
   )
   expect json.encode(json.decode<Evidence<Text>>(saved)) == json.encode(two_faults())
+}
+
+test "a failure that happened 0 times still has to be of whole groups" {
+  (parts, is_valid): (List<Text>, Bool) = each((["a", "b"], true), (["a"], false), (["z"], false))
+  kept: List<Entry> = [entry(["a", "b"], 2, 0), entry(parts, 0, 0)]
+  loaded = load(2, 0, [entry(["a", "b"], 2, 0)] + failure_entries(not_kept: 0, kept: kept))
+  expect (loaded is not none) == is_valid
 }
 
 // One group, of a, b and c, was in `failed` of 5 failures. One run is kept, which failed twice.
