@@ -113,11 +113,7 @@ fn Evidence.ranked(self, parts: [Part]) -> List<Group<Part>>? {
 fn Evidence.grouped(self, parts: [Part]) -> List<Group<Part>> {
   proved require @is_listed_by(parts)
   claim @is_grouping(result, (a, b) => is_earlier(parts, a, b))
-  claim every j in 0..result.size {
-    every i in 0..j {
-      starts_before(result[i], result[j], (a, b) => is_earlier(parts, a, b))
-    }
-  }
+  claim start_in_order(result, (a, b) => is_earlier(parts, a, b))
 
   prove every at, part in parts { position(parts, part) == at }
   var groups = List<Group<Part>>(), index_of = Map<Label, Size>()
@@ -141,11 +137,7 @@ fn Evidence.grouped(self, parts: [Part]) -> List<Group<Part>> {
       index_of.get(@history_of(done).label) is some(index) and groups[index].parts.has(done)
     }
 
-    invariant every j in 0..groups.size {
-      every i in 0..j {
-        starts_before(groups[i], groups[j], (a, b) => is_earlier(parts, a, b))
-      }
-    }
+    invariant start_in_order(groups, (a, b) => is_earlier(parts, a, b))
 
     history = @history_of(part)
     if index_of.get(history.label) is some(index) {

@@ -39,12 +39,26 @@ spec fn ranks_above<Part>(a: Group<Part>, b: Group<Part>, before: fn(Part, Part)
   a.tally.outscores(b.tally) or (not b.tally.outscores(a.tally) and starts_before(a, b, before))
 }
 
+// True if the groups are in order of their first parts.
+spec fn start_in_order<Part>(groups: [Group<Part>], before: fn(Part, Part) -> Bool) -> Bool {
+  every j in 0..groups.size {
+    every i in 0..j { starts_before(groups[i], groups[j], before) }
+  }
+}
+
 spec fn starts_before<Part>(
   a: Group<Part>,
   b: Group<Part>,
   before: fn(Part, Part) -> Bool,
 ) -> Bool {
   a.parts.size > 0 and b.parts.size > 0 and before(a.parts[0], b.parts[0])
+}
+
+// True if no two parts each come before the other.
+spec fn is_asymmetric<Part>(before: fn(Part, Part) -> Bool) -> Bool {
+  every a: Part {
+    every b: Part { not (before(a, b) and before(b, a)) }
+  }
 }
 
 // True if one of any two different parts that have been in a run comes before the other.

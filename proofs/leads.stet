@@ -59,11 +59,7 @@ spec fn Evidence.is_numbered_as(
   parts: [Part],
 ) -> Bool {
   @is_grouping(groups, (a, b) => is_earlier(parts, a, b))
-    and (every j in 0..groups.size {
-      every i in 0..j {
-        starts_before(groups[i], groups[j], (a, b) => is_earlier(parts, a, b))
-      }
-    })
+    and start_in_order(groups, (a, b) => is_earlier(parts, a, b))
     and tallies.size == groups.size
     and (every number, group in groups { tallies[number] == group.tally })
     and are_numbered(failures, @failures.runs.entry_list(), groups)
@@ -302,10 +298,7 @@ proof fn Evidence.leads_by_any_order_of(
   before: fn(Part, Part) -> Bool,
 ) {
   require @is_listed_by(parts), parts.strictly_sorted(before)
-  require every a: Part {
-    every b: Part { not (before(a, b) and before(b, a)) }
-  }
-
+  require is_asymmetric(before)
   require @are_leads(answer, (a, b) => is_earlier(parts, a, b))
   claim @are_leads(answer, before)
 
@@ -324,10 +317,7 @@ proof fn Evidence.lead_by_any_order_of(
   before: fn(Part, Part) -> Bool,
 ) {
   require @is_listed_by(parts), parts.strictly_sorted(before)
-  require every a: Part {
-    every b: Part { not (before(a, b) and before(b, a)) }
-  }
-
+  require is_asymmetric(before)
   require @is_lead(lead, named, later, (a, b) => is_earlier(parts, a, b))
   claim @is_lead(lead, named, later, before)
 

@@ -25,9 +25,7 @@ proof fn Evidence.sorting_ranks(
   before: fn(Part, Part) -> Bool,
 ) {
   require @is_grouping(unsorted, before)
-  require every j in 0..unsorted.size {
-    every i in 0..j { starts_before(unsorted[i], unsorted[j], before) }
-  }
+  require start_in_order(unsorted, before)
 
   require groups.sorted((a, b) => a.tally.outscores(b.tally))
   require keeps_ties(groups, unsorted, (a, b) => a.tally.outscores(b.tally))

@@ -32,11 +32,7 @@ spec fn is_loaded<Part: Key + Copy + Owned>(
 // Groups that start with different parts have no part in common.
 proof fn Evidence.grouping_is_disjoint(self, groups: [Group<Part>], parts: [Part]) {
   require @is_grouping(groups, (a, b) => is_earlier(parts, a, b))
-  require every j in 0..groups.size {
-    every i in 0..j {
-      starts_before(groups[i], groups[j], (a, b) => is_earlier(parts, a, b))
-    }
-  }
+  require start_in_order(groups, (a, b) => is_earlier(parts, a, b))
 
   claim every j in 0..groups.size {
     every i in 0..j {

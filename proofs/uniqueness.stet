@@ -20,10 +20,7 @@ pub proof fn Evidence.rankings_agree(
   before: fn(Part, Part) -> Bool,
 ) {
   require @agrees_with(other), @is_ranking(ours, before), other.is_ranking(theirs, before)
-  require every a: Part {
-    every b: Part { not (before(a, b) and before(b, a)) }
-  }
-
+  require is_asymmetric(before)
   claim ours == theirs
 
   // The two have the same groups, and both are strictly sorted.
@@ -120,10 +117,7 @@ pub proof fn Evidence.rankings_without_agree(
 ) {
   require @agrees_with(other), @keeps_the_same_as(other)
   require @is_ranking_without(named, ours, before), other.is_ranking_without(named, theirs, before)
-  require every a: Part {
-    every b: Part { not (before(a, b) and before(b, a)) }
-  }
-
+  require is_asymmetric(before)
   claim ours == theirs
 
   prove @is_ranking_without(named, theirs, before)
@@ -164,10 +158,7 @@ pub proof fn Evidence.leads_agree(
 ) {
   require @agrees_with(other), @keeps_the_same_as(other), @has_no_ties(before)
   require @are_leads(ours, before), other.are_leads(theirs, before)
-  require every a: Part {
-    every b: Part { not (before(a, b) and before(b, a)) }
-  }
-
+  require is_asymmetric(before)
   claim ours == theirs
 
   (our_parts, their_parts) = (first_parts(ours.leads), first_parts(theirs.leads))
@@ -228,10 +219,7 @@ proof fn Evidence.first_leads_agree(
 ) {
   require @are_leads(ours, before), @are_leads(theirs, before), @has_no_ties(before)
   require 0 <= size <= min(ours.leads.size, theirs.leads.size)
-  require every a: Part {
-    every b: Part { not (before(a, b) and before(b, a)) }
-  }
-
+  require is_asymmetric(before)
   claim ours.leads[..size] == theirs.leads[..size]
   decreases size
 
@@ -272,10 +260,7 @@ proof fn Evidence.same_lead(
 ) {
   require @is_lead(a, named, later, before), @is_lead(b, named, later, before)
   require a.groups[0].tally == b.groups[0].tally
-  require every x: Part {
-    every y: Part { not (before(x, y) and before(y, x)) }
-  }
-
+  require is_asymmetric(before)
   claim a == b
 
   prove every group in a.groups { b.groups.has(group) } by {

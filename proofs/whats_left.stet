@@ -38,9 +38,7 @@ proof fn Evidence.sorting_ranks_without(
   before: fn(Part, Part) -> Bool,
 ) {
   require @is_grouping(whole, before), unsorted.size == whole.size
-  require every j in 0..whole.size {
-    every i in 0..j { starts_before(whole[i], whole[j], before) }
-  }
+  require start_in_order(whole, before)
 
   require every at, group in unsorted {
     group.parts == whole[at].parts and @is_group_without(named, group)
