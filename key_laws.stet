@@ -42,7 +42,7 @@ internal fn Evidence.proved_ranking_without_by<Part: Key + Copy + Owned, K: Orde
   proof @parts_follow_the_key(key)
   ranking = @ranking_without_by(named, key)
   proof if @parts_in_order_by(key) returns parts and ranking is some(groups) {
-    @ranks_without_by_any_order_of(named, parts, groups, (a, b) => key(a) < key(b))
+    @ranks_by_any_order_of(parts, groups, (a, b) => key(a) < key(b))
   }
 
   ranking

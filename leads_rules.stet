@@ -31,7 +31,7 @@ spec fn Evidence.is_lead(
   top = lead.groups[0]
   top.tally.failed > 0
     and (every group in lead.groups {
-      @is_group_without(named, group) and group.parts.strictly_sorted(before)
+      @is_group(group) and @has_counts_without(named, group) and group.parts.strictly_sorted(before)
     })
     and lead.groups.strictly_sorted((a, b) => starts_before(a, b, before))
     and @is_top(top, named, before)

@@ -101,11 +101,25 @@ fn Evidence.ranked(self, parts: [Part]) -> List<Group<Part>>? {
   claim if result is some(groups) { @is_ranking(groups, (a, b) => is_earlier(parts, a, b)) }
 
   if @total.failed == 0 { return none }
-  var groups = @grouped(parts)
-  spec unsorted = groups
+  @sorted_by_score(@grouped(parts), parts)
+}
+
+// Ranks the groups by the counts that they have, which may be those of what's left. `parts` is only
+// here for the claims, to say what the user's order is.
+fn Evidence.sorted_by_score(
+  self,
+  take groups: List<Group<Part>>,
+  parts: [Part],
+) -> List<Group<Part>> {
+  proved require @is_grouping(groups, (a, b) => is_earlier(parts, a, b))
+  proved require start_in_order(groups, (a, b) => is_earlier(parts, a, b))
+  claim never panics
+  claim @is_sorted_by_score(result, (a, b) => is_earlier(parts, a, b))
+    and is_permutation(result, old groups)
+
   proof groups_can_be_sorted(groups)
   groups.sort_with((a, b) => a.tally.outscores(b.tally))  // It's stable, which settles the ties.
-  proof @sorting_ranks(unsorted, groups, (a, b) => is_earlier(parts, a, b))
+  proof @sorting_ranks(old groups, groups, (a, b) => is_earlier(parts, a, b))
   groups
 }
 
@@ -114,6 +128,7 @@ fn Evidence.grouped(self, parts: [Part]) -> List<Group<Part>> {
   proved require @is_listed_by(parts)
   claim @is_grouping(result, (a, b) => is_earlier(parts, a, b))
   claim start_in_order(result, (a, b) => is_earlier(parts, a, b))
+  claim every group in result { @has_counts(group) }
 
   prove every at, part in parts { position(parts, part) == at }
   var groups = List<Group<Part>>(), index_of = Map<Label, Size>()

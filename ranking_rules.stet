@@ -1,9 +1,28 @@
 // What a correct ranking is, for the claims in ranking.stet. `before` is the user's order of parts.
+//
+// What's left is a ranking too, with other counts. So only `has_counts` says what a group's counts
+// are, and whats_left_rules.stet puts its own rule in that one's place.
 
 part of ochiai
 
 // True if these groups are the ranking of this evidence.
 pub spec fn Evidence.is_ranking(
+  self,
+  groups: [Group<Part>],
+  before: fn(Part, Part) -> Bool,
+) -> Bool {
+  @is_sorted_by_score(groups, before) and every group in groups { @has_counts(group) }
+}
+
+// True if this group's counts are those of all the runs.
+spec fn Evidence.has_counts(self, group: Group<Part>) -> Bool {
+  group.all_failures == @total.failed
+    and group.tally.runs() > 0
+    and every part in group.parts { @tally_of(part) == group.tally }
+}
+
+// True if these are the evidence's groups, ranked by whatever counts they've been given.
+spec fn Evidence.is_sorted_by_score(
   self,
   groups: [Group<Part>],
   before: fn(Part, Part) -> Bool,
@@ -23,15 +42,11 @@ spec fn Evidence.is_grouping(self, groups: [Group<Part>], before: fn(Part, Part)
     }
 }
 
-// True if this has the right counts, and just the parts that no run separates from its first.
+// True if this has a part that was in a run, and just the parts that no run separates from it.
 spec fn Evidence.is_group(self, group: Group<Part>) -> Bool {
-  group.parts.size > 0
-    and group.all_failures == @total.failed
-    and group.tally.runs() > 0
-    and (every part in group.parts { @tally_of(part) == group.tally })
-    and every part: Part {
-      group.parts.has(part) == not @separates(part, group.parts[0])
-    }
+  group.parts.size > 0 and @tally_of(group.parts[0]).runs() > 0 and every part: Part {
+    group.parts.has(part) == not @separates(part, group.parts[0])
+  }
 }
 
 // True if a has the higher score, or they tie and a has the earlier first part.

@@ -40,10 +40,7 @@ pub fn Evidence.ranking_without<Part: Key + Copy + Owned + Ordered>(
   @check_failures_kept()
   parts = @parts_in_order()
   ranking = @ranked_without(named, parts)
-  proof if ranking is some(groups) {
-    @ranks_without_by_any_order_of(named, parts, groups, (a, b) => a < b)
-  }
-
+  proof if ranking is some(groups) { @ranks_by_any_order_of(parts, groups, (a, b) => a < b) }
   ranking
 }
 
@@ -72,16 +69,12 @@ fn Evidence.ranked_without(self, named: [Part], parts: [Part]) -> List<Group<Par
   left = @failures.counts_without(named)
   if left.all == 0 { return none }
   whole = @grouped(parts)
-  var groups = whole.map(group => group.recounted(left))
-  spec unsorted = groups
-  prove every at, group in unsorted { @is_group_without(named, group) } by {
-    @recounting_keeps_group(named, whole[at], group)
+  groups = whole.map(group => group.recounted(left))
+  prove every group in groups { @has_counts_without(named, group) } by {
+    @first_part_has_the_counts(named, group)
   }
 
-  proof groups_can_be_sorted(groups)
-  groups.sort_with((a, b) => a.tally.outscores(b.tally))  // It's stable, which settles the ties.
-  proof @sorting_ranks_without(named, whole, unsorted, groups, (a, b) => is_earlier(parts, a, b))
-  groups
+  @sorted_by_score(groups, parts)
 }
 
 // Returns this group with the counts that it has once some failures have been set aside.

@@ -17,28 +17,14 @@ pub spec fn Evidence.is_ranking_without(
   groups: [Group<Part>],
   before: fn(Part, Part) -> Bool,
 ) -> Bool {
-  (every group in groups {
-    @is_group_without(named, group) and group.parts.strictly_sorted(before)
-  })
-    and (every part: Part {
-      if @tally_of(part).runs() > 0 {
-        any group in groups { group.parts.has(part) }
-      }
-    })
-    and every j in 0..groups.size {
-      every i in 0..j { ranks_above(groups[i], groups[j], before) }
-    }
+  @is_sorted_by_score(groups, before)
+    and every group in groups { @has_counts_without(named, group) }
 }
 
-// True if this is a group of the whole evidence, with the counts of what's left.
-spec fn Evidence.is_group_without(self, named: [Part], group: Group<Part>) -> Bool {
-  group.parts.size > 0
-    and group.all_failures == @failures_left(named)
-    and @tally_of(group.parts[0]).runs() > 0
-    and (every part in group.parts { @is_tally_without(named, part, group.tally) })
-    and every part: Part {
-      group.parts.has(part) == not @separates(part, group.parts[0])
-    }
+// True if this group's counts are those of the runs that are left.
+spec fn Evidence.has_counts_without(self, named: [Part], group: Group<Part>) -> Bool {
+  group.all_failures == @failures_left(named)
+    and every part in group.parts { @is_tally_without(named, part, group.tally) }
 }
 
 spec fn Evidence.is_tally_without(self, named: [Part], part: Part, counts: Tally) -> Bool {

@@ -61,7 +61,7 @@ spec fn Evidence.is_numbered_as(
   @is_grouping(groups, (a, b) => is_earlier(parts, a, b))
     and start_in_order(groups, (a, b) => is_earlier(parts, a, b))
     and tallies.size == groups.size
-    and (every number, group in groups { tallies[number] == group.tally })
+    and (every number, group in groups { @has_counts(group) and tallies[number] == group.tally })
     and are_numbered(failures, @failures.runs.entry_list(), groups)
 }
 
@@ -187,7 +187,8 @@ proof fn Evidence.step_gives_lead(
   prove step.tally.failed > 0 and step.all_failures == @failures_left(named)
 
   prove every at, group in lead.groups {
-    @is_group_without(named, group)
+    @is_group(group)
+      and @has_counts_without(named, group)
       and group.parts.strictly_sorted((a, b) => is_earlier(parts, a, b))
   } by {
     prove explaining.is_tally_left(step.tally, step.groups[at], numbers, tallies, failures)

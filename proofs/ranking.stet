@@ -29,7 +29,7 @@ proof fn Evidence.sorting_ranks(
 
   require groups.sorted((a, b) => a.tally.outscores(b.tally))
   require keeps_ties(groups, unsorted, (a, b) => a.tally.outscores(b.tally))
-  claim @is_ranking(groups, before)
+  claim @is_sorted_by_score(groups, before)
 
   prove every j in 0..groups.size {
     every i in 0..j { ranks_above(groups[i], groups[j], before) }
@@ -46,8 +46,8 @@ proof fn Evidence.ranks_by_any_order_of(
   before: fn(Part, Part) -> Bool,
 ) {
   require @is_listed_by(parts), parts.strictly_sorted(before)
-  require @is_ranking(groups, (a, b) => is_earlier(parts, a, b))
-  claim @is_ranking(groups, before)
+  require @is_sorted_by_score(groups, (a, b) => is_earlier(parts, a, b))
+  claim @is_sorted_by_score(groups, before)
 
   prove every a in parts {
     every b in parts {

@@ -45,7 +45,7 @@ proof fn Evidence.grouping_is_disjoint(self, groups: [Group<Part>], parts: [Part
   prove every a in groups {
     every b in groups {
       every part in a.parts {
-        if b.parts.has(part) { a == b }
+        if b.parts.has(part) { a.parts == b.parts }
       }
     }
   } by {

@@ -23,11 +23,40 @@ pub proof fn Evidence.rankings_agree(
   require is_asymmetric(before)
   claim ours == theirs
 
+  @counts_decide_the_ranking(ours, theirs, before)
+}
+
+// True if any group that's in both lists has the same counts in each.
+spec fn counts_agree<Part: Key>(ours: [Group<Part>], theirs: [Group<Part>]) -> Bool {
+  every a in ours {
+    every b in theirs {
+      if a.parts == b.parts { a == b }
+    }
+  }
+}
+
+// Whatever counts the groups are given, there's just one way to rank them.
+proof fn Evidence.counts_decide_the_ranking(
+  self,
+  ours: [Group<Part>],
+  theirs: [Group<Part>],
+  before: fn(Part, Part) -> Bool,
+) {
+  require @is_sorted_by_score(ours, before),
+    @is_sorted_by_score(theirs, before),
+    counts_agree(ours, theirs)
+  require is_asymmetric(before)
+  claim ours == theirs
+
   // The two have the same groups, and both are strictly sorted.
-  prove every group in ours { theirs.has(group) } by { @grouping_has(theirs, group, before) }
+  prove every group in ours { theirs.has(group) } by {
+    @listed_with_same_parts(theirs, group, before)
+  }
 
   // The prover can find this direction itself, but the argument needs both.
-  prove every group in theirs { ours.has(group) } by { @grouping_has(ours, group, before) }
+  prove every group in theirs { ours.has(group) } by {
+    @listed_with_same_parts(ours, group, before)
+  }
 
   same_members_sorted(ours, theirs, (a, b) => ranks_above(a, b, before))
 }
@@ -40,15 +69,17 @@ pub proof fn Evidence.ties_agree(self, other: Evidence<Part>, before: fn(Part, P
   prove every part: Part { @histories.has(part) == other.histories.has(part) }
 }
 
-// A grouping has every whole group, since it has one with the same first part.
-proof fn Evidence.grouping_has(
+// If some groups have another's first part, one of them has just the same parts.
+proof fn Evidence.listed_with_same_parts(
   self,
   groups: [Group<Part>],
   group: Group<Part>,
   before: fn(Part, Part) -> Bool,
 ) {
-  require @is_grouping(groups, before), @is_group(group), group.parts.strictly_sorted(before)
-  claim groups.has(group)
+  require every each in groups { @is_group(each) and each.parts.strictly_sorted(before) }
+  require @is_group(group), group.parts.strictly_sorted(before)
+  require any each in groups { each.parts.has(group.parts[0]) }
+  claim any each in groups { each.parts == group.parts }
 
   first = group.parts[0]
   if groups.first_where(each => each.parts.has(first)) is some(found) {
@@ -73,7 +104,7 @@ pub proof fn Evidence.groups_are_disjoint(
 
   prove every a in groups {
     every b in groups {
-      if a.parts.has(part) and b.parts.has(part) { a == b }
+      if a.parts.has(part) and b.parts.has(part) { a.parts == b.parts }
     }
   } by {
     @same_group(a, b, part, before)
@@ -91,7 +122,7 @@ proof fn Evidence.same_group(
     a.parts.strictly_sorted(before),
     @is_group(b),
     b.parts.strictly_sorted(before)
-  claim if a.parts.has(part) and b.parts.has(part) { a == b }
+  claim if a.parts.has(part) and b.parts.has(part) { a.parts == b.parts }
 
   if a.parts.has(part) and b.parts.has(part) { same_members_sorted(a.parts, b.parts, before) }
 }
@@ -121,32 +152,8 @@ pub proof fn Evidence.rankings_without_agree(
   claim ours == theirs
 
   prove @is_ranking_without(named, theirs, before)
-  prove every group in ours { theirs.has(group) } by { @covering_has(named, theirs, group, before) }
-  prove every group in theirs { ours.has(group) } by { @covering_has(named, ours, group, before) }
 
-  same_members_sorted(ours, theirs, (a, b) => ranks_above(a, b, before))
-}
-
-// If some groups of what's left have another's first part, they have that very group.
-proof fn Evidence.covering_has(
-  self,
-  named: [Part],
-  groups: [Group<Part>],
-  group: Group<Part>,
-  before: fn(Part, Part) -> Bool,
-) {
-  require every each in groups {
-    @is_group_without(named, each) and each.parts.strictly_sorted(before)
-  }
-
-  require @is_group_without(named, group), group.parts.strictly_sorted(before)
-  require any each in groups { each.parts.has(group.parts[0]) }
-  claim groups.has(group)
-
-  if groups.first_where(each => each.parts.has(group.parts[0])) is some(found) {
-    same_members_sorted(found.parts, group.parts, before)
-    prove found == group
-  }
+  @counts_decide_the_ranking(ours, theirs, before)
 }
 
 pub proof fn Evidence.leads_agree(
@@ -241,7 +248,8 @@ proof fn Evidence.same_top(
   named: [Part],
   before: fn(Part, Part) -> Bool,
 ) {
-  require @has_no_ties(before), @is_group_without(named, a), @is_group_without(named, b)
+  require @has_no_ties(before), @is_group(a), @is_group(b)
+  require @has_counts_without(named, a), @has_counts_without(named, b)
   require @is_top(a, named, before), @is_top(b, named, before)
   claim a.parts[0] == b.parts[0] and a.tally == b.tally
 
@@ -263,13 +271,14 @@ proof fn Evidence.same_lead(
   require is_asymmetric(before)
   claim a == b
 
+  prove counts_agree(a.groups, b.groups)
   prove every group in a.groups { b.groups.has(group) } by {
-    @covering_has(named, b.groups, group, before)
+    @listed_with_same_parts(b.groups, group, before)
   }
 
   // The prover can find this direction itself, but the argument needs both.
   prove every group in b.groups { a.groups.has(group) } by {
-    @covering_has(named, a.groups, group, before)
+    @listed_with_same_parts(a.groups, group, before)
   }
 
   same_members_sorted(a.groups, b.groups, (x, y) => starts_before(x, y, before))
