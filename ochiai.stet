@@ -16,6 +16,7 @@ part proofs/leads
 part proofs/ranking
 part proofs/renaming
 part proofs/saving
+part proofs/separating
 part proofs/uniqueness
 part proofs/whats_left
 

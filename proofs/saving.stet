@@ -1,4 +1,4 @@
-// What holds partway through loading, for the loops in saving.stet.
+// Lemmas for the claims in saving.stet, and what holds partway through saving and loading.
 
 part of ochiai
 
@@ -27,30 +27,6 @@ spec fn is_loaded<Part: Key + Copy + Owned>(
           history.label == index + 1 and parts.has(part)
         }
     }
-}
-
-// Groups that start with different parts have no part in common.
-proof fn Evidence.grouping_is_disjoint(self, groups: [Group<Part>], parts: [Part]) {
-  require @is_grouping(groups, (a, b) => is_earlier(parts, a, b))
-  require start_in_order(groups, (a, b) => is_earlier(parts, a, b))
-
-  claim every j in 0..groups.size {
-    every i in 0..j {
-      every part in groups[i].parts { not groups[j].parts.has(part) }
-    }
-  }
-
-  claim every group in groups { has_no_repeats(group.parts) }
-
-  prove every a in groups {
-    every b in groups {
-      every part in a.parts {
-        if b.parts.has(part) { a.parts == b.parts }
-      }
-    }
-  } by {
-    @same_group(a, b, part, (x, y) => is_earlier(parts, x, y))
-  }
 }
 
 // Parts of different groups are separated, so their counts leave room for a run that did it.

@@ -1,4 +1,5 @@
-// Shows that the rules in ranking_rules.stet leave no freedom: they allow just one ranking.
+// Shows that the rules leave no freedom. Evidence of the same runs has just one ranking, one
+// ranking of what's left and one list of leads.
 
 part of ochiai
 
@@ -67,64 +68,6 @@ pub proof fn Evidence.ties_agree(self, other: Evidence<Part>, before: fn(Part, P
   claim @has_no_ties(before) == other.has_no_ties(before)
 
   prove every part: Part { @histories.has(part) == other.histories.has(part) }
-}
-
-// If some groups have another's first part, one of them has just the same parts.
-proof fn Evidence.listed_with_same_parts(
-  self,
-  groups: [Group<Part>],
-  group: Group<Part>,
-  before: fn(Part, Part) -> Bool,
-) {
-  require every each in groups { @is_group(each) and each.parts.strictly_sorted(before) }
-  require @is_group(group), group.parts.strictly_sorted(before)
-  require any each in groups { each.parts.has(group.parts[0]) }
-  claim any each in groups { each.parts == group.parts }
-
-  first = group.parts[0]
-  if groups.first_where(each => each.parts.has(first)) is some(found) {
-    @same_group(found, group, first, before)
-  }
-}
-
-// Two groups that shared a part would be the same group, and no group ranks above itself.
-pub proof fn Evidence.groups_are_disjoint(
-  self,
-  groups: [Group<Part>],
-  part: Part,
-  before: fn(Part, Part) -> Bool,
-) {
-  require @is_ranking(groups, before)
-  require every a: Part { not before(a, a) }
-  claim every j in 0..groups.size {
-    every i in 0..j {
-      not (groups[i].parts.has(part) and groups[j].parts.has(part))
-    }
-  }
-
-  prove every a in groups {
-    every b in groups {
-      if a.parts.has(part) and b.parts.has(part) { a.parts == b.parts }
-    }
-  } by {
-    @same_group(a, b, part, before)
-  }
-}
-
-proof fn Evidence.same_group(
-  self,
-  a: Group<Part>,
-  b: Group<Part>,
-  part: Part,
-  before: fn(Part, Part) -> Bool,
-) {
-  require @is_group(a),
-    a.parts.strictly_sorted(before),
-    @is_group(b),
-    b.parts.strictly_sorted(before)
-  claim if a.parts.has(part) and b.parts.has(part) { a.parts == b.parts }
-
-  if a.parts.has(part) and b.parts.has(part) { same_members_sorted(a.parts, b.parts, before) }
 }
 
 // True if no count of their kept failures tells them apart.
