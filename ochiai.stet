@@ -21,9 +21,7 @@ part proofs/uniqueness
 part proofs/whats_left
 
 import ./explaining
-import ./failures {
-  Counts, Failures, are_names_of, has_name, has_no_repeats, has_same_parts, is_left, is_left_as,
-}
+import ./failures { Counts, Failures, has_no_repeats, has_same_parts, is_left }
 import ./labels { Label, Relabeling, unseen }
 import ./tally { is_sum }
 

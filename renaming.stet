@@ -68,7 +68,7 @@ fn Evidence.renamed_to<Part: Key + Copy + Owned, Name: Key + Copy + Owned>(
     }
   }
 
-  failures = @failures.renamed(names, histories)
+  failures = renamed_failures(@failures, names, histories)
   proof @renaming_keeps_counts(names, histories, failures)
   proof @renaming_keeps_groups_whole(names, histories, failures)
   proof @renaming_keeps_what_is_left(names, histories, failures)
@@ -79,4 +79,44 @@ fn Evidence.renamed_to<Part: Key + Copy + Owned, Name: Key + Copy + Owned>(
     next_label: @next_label,
     failures,
   }
+}
+
+// Returns the same failures, with each part under its new name. `known` has all the new names.
+fn renamed_failures<Part: Key + Copy + Owned, Name: Key + Copy + Owned, V>(
+  kept: Failures<Part>,
+  names: Map<Part, Name>,
+  known: Map<Name, V>,
+) -> Failures<Name> {
+  proved require every parts, _ in kept.runs {
+    every part in parts { names.get(part) is some(name) and known.has(name) }
+  }
+
+  claim never panics
+  claim result.count == kept.count and are_renamed(result, kept.runs.entry_list(), names)
+  claim every run, _ in result.runs {
+    any parts, _ in kept.runs { are_names_of(run, parts, names) }
+  }
+
+  var renamed = Failures<Name>.new()
+  for parts, times in kept.runs {
+    invariant renamed.count == kept.visited(_rest.size()).sum(run => run.value)
+    invariant are_renamed(renamed, kept.visited(_rest.size()), names)
+    invariant every run, _ in renamed.runs {
+      any earlier, _ in kept.runs { are_names_of(run, earlier, names) }
+    }
+
+    renamed.add(names_of(parts, names), times, known)
+  }
+
+  renamed
+}
+
+fn names_of<Part: Key, Name: Key + Copy + Owned>(
+  parts: [Part],
+  names: Map<Part, Name>,
+) -> List<Name> {
+  proved require every part in parts { names.has(part) }
+  claim are_names_of(result, parts, names)
+
+  parts.map(part => names.get(part) else panic("a run's parts have names"))
 }

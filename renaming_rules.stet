@@ -69,3 +69,53 @@ pub spec fn stand_for<Part: Key, Name: Key>(
       if named.has(name) { has_name(parts, names, name) }
     }
 }
+
+// True if one of these parts is given this name.
+spec fn has_name<Part: Key, Name: Key>(parts: [Part], names: Map<Part, Name>, name: Name) -> Bool {
+  any part in parts { names.get(part) == name }
+}
+
+spec fn are_names_of<Part: Key, Name: Key>(
+  run: [Name],
+  parts: [Part],
+  names: Map<Part, Name>,
+) -> Bool {
+  every name: Name { run.has(name) == has_name(parts, names, name) }
+}
+
+// Like `is_left`, where `named` has new names.
+spec fn is_left_as<Part: Key, Name: Key>(
+  parts: [Part],
+  names: Map<Part, Name>,
+  named: [Name],
+) -> Bool {
+  every name in named { not has_name(parts, names, name) }
+}
+
+// True if these failures have the counts that those runs would under the new names.
+spec fn are_renamed<Part: Key + Copy + Owned, Old: Key>(
+  kept: Failures<Part>,
+  runs: [MapEntry<List<Old>, Count>],
+  names: Map<Old, Part>,
+) -> Bool {
+  (every name: Part {
+    kept.count_with(name)
+      == runs.sum(run => if has_name(run.key, names, name) { run.value } else { 0 })
+  })
+    and (every named: List<Part> {
+      kept.left(named)
+        == runs.sum(run => if is_left_as(run.key, names, named) { run.value } else { 0 })
+    })
+    and every named: List<Part> {
+      every name: Part {
+        kept.left_with(named, name)
+          == runs.sum(
+            run => if is_left_as(run.key, names, named) and has_name(run.key, names, name) {
+              run.value
+            } else {
+              0
+            }
+          )
+      }
+    }
+}

@@ -44,7 +44,7 @@ proof fn Evidence.renaming_keeps_counts<Part: Key + Copy + Owned, Name: Key + Co
   kept: Failures<Name>,
 ) {
   require are_moved(@histories, histories, names)
-  require kept.count == @failures.count, kept.are_renamed(@failures.runs.entry_list(), names)
+  require kept.count == @failures.count, are_renamed(kept, @failures.runs.entry_list(), names)
   claim are_counted_in(kept, @total, histories)
 
   prove every part, name in names { kept.count_with(name) == @failures.count_with(part) } by {
@@ -112,7 +112,7 @@ proof fn Evidence.renaming_keeps_what_is_left<Part: Key + Copy + Owned, Name: Ke
   kept: Failures<Name>,
 ) {
   require are_moved(@histories, histories, names)
-  require kept.are_renamed(@failures.runs.entry_list(), names)
+  require are_renamed(kept, @failures.runs.entry_list(), names)
   claim @leaves_the_same_as(kept, names)
 
   runs = @failures.runs.entry_list()
