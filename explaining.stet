@@ -1,5 +1,6 @@
 // Explains failures one lead at a time. Groups are numbered here, in the order that settles ties.
 
+part explaining_rules
 part proofs/explaining
 
 import ./failures { has_no_repeats, is_left }
@@ -13,17 +14,6 @@ pub data Step { groups: List<Size>, tally: Tally, all_failures: Count }
   where groups.size > 0 and tally.failed <= all_failures
 
 pub data Explanation { steps: List<Step>, unexplained: Count }
-
-// True if each group's count of failures is that of these runs.
-pub spec fn are_counts_of(tallies: [Tally], failures: [Failure]) -> Bool {
-  (every failure in failures {
-    has_no_repeats(failure.groups) and every group in failure.groups { group < tallies.size }
-  })
-    and every group, tally in tallies {
-      tally.failed
-        == failures.sum(failure => if failure.groups.has(group) { failure.times } else { 0 })
-    }
-}
 
 // Takes the top group and sets its failures aside, until no group has any left.
 internal fn explain(take tallies: List<Tally>, take failures: List<Failure>) -> Explanation {
@@ -151,30 +141,9 @@ fn failures_by_group(group_count: Size, failures: [Failure]) -> List<List<Size>>
   failures_of
 }
 
-spec fn are_failures_of(positions: [Size], group: Size, failures: [Failure]) -> Bool {
-  (every at in positions { at < failures.size and failures[at].groups.has(group) })
-    and every at, failure in failures {
-      if failure.groups.has(group) { positions.has(at) }
-    }
-}
-
 // The runs that haven't been set aside. A failure that has been now counts 0 times.
 type Left { count: Count, tallies: List<Tally>, failures: List<Failure> }
   claim @count == @failures.sum(failure => failure.times) and are_counts_of(@tallies, @failures)
-
-// True if these are the `earlier` failures, with just those that pass the test set aside.
-spec fn Left.follows(self, earlier: Left, is_set_aside: fn(Int) -> Bool) -> Bool {
-  @tallies.size == earlier.tallies.size
-    and @failures.size == earlier.failures.size
-    and (every group, tally in @tallies {
-      tally.passed == earlier.tallies[group].passed
-        and tally.failed <= earlier.tallies[group].failed
-    })
-    and every at, failure in @failures {
-      failure.groups == earlier.failures[at].groups
-        and failure.times == if is_set_aside(at) { 0 } else { earlier.failures[at].times }
-    }
-}
 
 // Sets aside the top group's failures, which are at these positions.
 fn Left.take_step(edit self, top: Size, positions: [Size]) -> Step {
