@@ -69,7 +69,7 @@ pub type Evidence<Part: Key + Copy + Owned> {
   claim @keeps_failures or @failures.runs.is_empty()
   claim @failures.count <= @total.failed
   claim are_counted_in(@failures, @total, @histories)
-  claim have_whole_groups(@failures, @histories)
+  claim failures_respect_groups(@failures, @histories)
 
 // Returns evidence with no runs. With `keeps_failures`, it also keeps each different failed run,
 // which `ranking_without` and `leads` need.
@@ -190,7 +190,7 @@ pub fn Evidence.record(edit self, parts: [Part], outcome: Outcome, times: Count 
 
   proof groups_stay_whole(@failures, old @histories, @histories)
   if @keeps_failures and outcome == :failed {
-    prove is_whole_groups(parts, @histories)
+    prove is_union_of_groups(parts, @histories)
     @failures.add(parts, times, @histories)
     proof adding_keeps_groups_whole(@failures, old @failures, parts, @histories)
   }

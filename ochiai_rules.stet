@@ -25,7 +25,7 @@ spec fn are_counted_in<Part: Key + Copy + Owned>(
 }
 
 // True if each of these parts has been in a run, and all the rest of its group is here too.
-spec fn is_whole_groups<Part: Key + Copy + Owned>(
+spec fn is_union_of_groups<Part: Key + Copy + Owned>(
   parts: [Part],
   histories: Map<Part, History>,
 ) -> Bool {
@@ -36,12 +36,13 @@ spec fn is_whole_groups<Part: Key + Copy + Owned>(
   }
 }
 
-spec fn have_whole_groups<Part: Key + Copy + Owned>(
+// True if each kept failure has all of a group or none of it.
+spec fn failures_respect_groups<Part: Key + Copy + Owned>(
   kept: Failures<Part>,
   histories: Map<Part, History>,
 ) -> Bool {
   opaque
-  every parts, _ in kept.runs { is_whole_groups(parts, histories) }
+  every parts, _ in kept.runs { is_union_of_groups(parts, histories) }
 }
 
 spec fn label_in<Part: Key>(histories: Map<Part, History>, part: Part) -> Int {

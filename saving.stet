@@ -172,7 +172,7 @@ fn load_failures<Part: Key + Copy + Owned>(
     are_saved_as(kept, entries[1..])
       and kept.count <= total.failed
       and are_counted_in(kept, total.counts(), histories)
-      and have_whole_groups(kept, histories)
+      and failures_respect_groups(kept, histories)
   }
 
   first = try entries.first()
@@ -184,12 +184,12 @@ fn load_failures<Part: Key + Copy + Owned>(
   for at, run in runs {
     invariant failures.count <= total.failed and are_saved_as(failures, runs[..at])
     invariant every done in runs[..at] { is_made_of(done.parts, groups) }
-    invariant have_whole_groups(failures, histories)
+    invariant failures_respect_groups(failures, histories)
 
     prove runs[..at].sum(done => done.tally.failed) + run.tally.failed
       <= runs.sum(each => each.tally.failed)
     if run.tally.failed > total.failed - failures.count { return none }
-    if not has_whole_groups(run.parts, groups, histories) { return none }
+    if not fits_saved_groups(run.parts, groups, histories) { return none }
     spec earlier = failures
     failures.add(run.parts, run.tally.failed, histories)
     proof adding_keeps_groups_whole(failures, earlier, run.parts, histories)
@@ -213,7 +213,7 @@ fn load_failures<Part: Key + Copy + Owned>(
 }
 
 // Returns true if each of these parts is in a group, and all the rest of that group is here too.
-fn has_whole_groups<Part: Key + Copy + Owned>(
+fn fits_saved_groups<Part: Key + Copy + Owned>(
   parts: [Part],
   groups: [SavedGroup<Part>],
   histories: Map<Part, History>,
@@ -221,7 +221,7 @@ fn has_whole_groups<Part: Key + Copy + Owned>(
   proved require is_loaded(histories, groups, groups.size, [])
   claim never panics
   claim result == is_made_of(parts, groups)
-  claim if result { is_whole_groups(parts, histories) }
+  claim if result { is_union_of_groups(parts, histories) }
 
   involved = Set.of(parts)
   for part in involved {

@@ -20,8 +20,8 @@ proof fn groups_stay_whole<Part: Key + Copy + Owned>(
   earlier: Map<Part, History>,
   later: Map<Part, History>,
 ) {
-  require have_whole_groups(kept, earlier), is_finer(later, earlier)
-  claim have_whole_groups(kept, later)
+  require failures_respect_groups(kept, earlier), is_finer(later, earlier)
+  claim failures_respect_groups(kept, later)
 }
 
 proof fn adding_keeps_groups_whole<Part: Key + Copy + Owned>(
@@ -30,9 +30,9 @@ proof fn adding_keeps_groups_whole<Part: Key + Copy + Owned>(
   parts: [Part],
   histories: Map<Part, History>,
 ) {
-  require have_whole_groups(earlier, histories), is_whole_groups(parts, histories)
+  require failures_respect_groups(earlier, histories), is_union_of_groups(parts, histories)
   require every run, _ in kept.runs { earlier.runs.has(run) or has_same_parts(run, parts) }
-  claim have_whole_groups(kept, histories)
+  claim failures_respect_groups(kept, histories)
 }
 
 proof fn merging_keeps_groups_whole<Part: Key + Copy + Owned>(
@@ -41,10 +41,10 @@ proof fn merging_keeps_groups_whole<Part: Key + Copy + Owned>(
   theirs: Failures<Part>,
   histories: Map<Part, History>,
 ) {
-  require have_whole_groups(ours, histories), have_whole_groups(theirs, histories)
+  require failures_respect_groups(ours, histories), failures_respect_groups(theirs, histories)
   require every run, _ in kept.runs {
     ours.runs.has(run) or any parts, _ in theirs.runs { has_same_parts(run, parts) }
   }
 
-  claim have_whole_groups(kept, histories)
+  claim failures_respect_groups(kept, histories)
 }

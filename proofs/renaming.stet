@@ -17,7 +17,7 @@ spec fn are_moved<Part: Key, Name: Key>(
 
 proof fn Evidence.failure_is_whole(self, parts: List<Part>) {
   require @failures.runs.has(parts)
-  claim is_whole_groups(parts, @histories)
+  claim is_union_of_groups(parts, @histories)
 }
 
 // A failure has whole groups, and parts that share a name are in one. So if it has a part's new
@@ -74,11 +74,11 @@ proof fn Evidence.renaming_keeps_groups_whole<Part: Key + Copy + Owned, Name: Ke
     any parts, _ in @failures.runs { are_names_of(run, parts, names) }
   }
 
-  claim have_whole_groups(kept, histories)
+  claim failures_respect_groups(kept, histories)
 
   prove every run, _ in kept.runs {
     every parts, _ in @failures.runs {
-      if are_names_of(run, parts, names) { is_whole_groups(run, histories) }
+      if are_names_of(run, parts, names) { is_union_of_groups(run, histories) }
     }
   } by {
     if are_names_of(run, parts, names) {
@@ -94,9 +94,9 @@ proof fn renamed_run_is_whole<Part: Key + Copy + Owned, Name: Key + Copy + Owned
   renamed: Map<Name, History>,
   names: Map<Part, Name>,
 ) {
-  require are_moved(histories, renamed, names), is_whole_groups(parts, histories)
+  require are_moved(histories, renamed, names), is_union_of_groups(parts, histories)
   require are_names_of(run, parts, names), every _, history in histories { history.label != unseen }
-  claim is_whole_groups(run, renamed)
+  claim is_union_of_groups(run, renamed)
 
   prove every part in parts {
     every other, name in names {

@@ -134,11 +134,11 @@ proof fn name_has_its_counts(
 proof fn count_after(
   runs: [Run],
   names: Map<Int, Int>,
-  after: fn(Run) -> Bool,
-  before: fn(Run) -> Bool,
+  new_test: fn(Run) -> Bool,
+  old_test: fn(Run) -> Bool,
 ) {
-  require every run in runs { after(run.renamed(names)) == before(run) }
-  claim runs.map(run => run.renamed(names)).count(after) == runs.count(before)
+  require every run in runs { new_test(run.renamed(names)) == old_test(run) }
+  claim runs.map(run => run.renamed(names)).count(new_test) == runs.count(old_test)
 }
 
 proof fn names_are_separated(

@@ -49,7 +49,7 @@ spec fn Evidence.has_failures(self, entries: [SavedGroup<Part>]) -> Bool {
   lists_failures(entries)
     and entries[0].tally.failed == @total.failed - @failures.count
     and are_saved_as(@failures, entries[1..])
-    and every run in entries[1..] { is_whole_groups(run.parts, @histories) }
+    and every run in entries[1..] { is_union_of_groups(run.parts, @histories) }
 }
 
 proof fn Evidence.saved_failures_are_valid(
@@ -93,7 +93,7 @@ proof fn whole_by_first_parts<Part: Key + Copy + Owned>(
 ) {
   require is_loaded(histories, groups, groups.size, [])
   require every part in parts { is_with_its_group(part, parts, groups, histories) }
-  claim is_made_of(parts, groups) and is_whole_groups(parts, histories)
+  claim is_made_of(parts, groups) and is_union_of_groups(parts, histories)
 }
 
 // The saved form has all that a user can ask about.
