@@ -82,31 +82,10 @@ pub Evidence<Part: Key + Copy + Owned> is StandIn {
     claim (result is not none) == saved.is_valid()
     claim if result is some(evidence) { evidence.is_saved_as(saved) }
 
-    total = saved.total.counts()
     divider = saved.groups.find_where(entry => entry.is_divider())
     groups = saved.groups[..divider else saved.groups.size]
     prove groups == saved.own_groups()
-    var histories = Map<Part, History>(), label = unseen + 1
-    for index, group in groups {
-      invariant label == index + 1
-      invariant is_loaded(histories, groups, index, [])
-
-      // Every group so far has passed the checks below.
-      invariant every done in groups[..index] { done.is_valid(saved.total) }
-
-      counts = group.tally.counts()
-      if counts.runs() == 0 or not counts.is_within(total) { return none }
-      for at, part in group.parts {
-        invariant is_loaded(histories, groups, index, group.parts[..at])
-        invariant has_no_repeats(group.parts[..at])
-
-        if histories.has(part) { return none }
-        histories[part] = History { tally: counts, label }
-      }
-
-      label += 1
-    }
-
+    histories = try load_groups(groups, saved.total)
     if splits_a_group(groups, saved.total) { return none }
 
     failures = match divider {
@@ -114,9 +93,50 @@ pub Evidence<Part: Key + Copy + Owned> is StandIn {
       none => Failures<Part>.new()
     }
 
-    keeps_failures = divider is not none
-    Evidence { total, keeps_failures, histories, next_label: label, failures }
+    Evidence {
+      total: saved.total.counts(),
+      keeps_failures: divider is not none,
+      histories,
+      next_label: label_for_index(groups.size),
+      failures,
+    }
   }
+}
+
+// Loading labels the groups in the order that they're listed. So until more runs are added, a
+// part's label leads straight back to its saved group.
+fn label_for_index(index: Size) -> Label { unseen + 1 + index }
+
+fn index_for_label(label: Label) -> Int { label - (unseen + 1) }
+
+// Returns each part's history, or none if a group's counts are impossible or a part is repeated.
+fn load_groups<Part: Key + Copy + Owned>(
+  groups: [SavedGroup<Part>],
+  total: SavedTally,
+) -> Map<Part, History>? {
+  claim never panics
+  claim (result is not none) == are_valid_groups(groups, total)
+  claim if result is some(histories) { is_loaded(histories, groups, groups.size, []) }
+
+  var histories = Map<Part, History>()
+  for index, group in groups {
+    invariant is_loaded(histories, groups, index, [])
+
+    // Every group so far has passed the checks below.
+    invariant every done in groups[..index] { done.is_valid(total) }
+
+    counts = group.tally.counts()
+    if counts.runs() == 0 or not counts.is_within(total.counts()) { return none }
+    for at, part in group.parts {
+      invariant is_loaded(histories, groups, index, group.parts[..at])
+      invariant has_no_repeats(group.parts[..at])
+
+      if histories.has(part) { return none }
+      histories[part] = History { tally: counts, label: label_for_index(index) }
+    }
+  }
+
+  histories
 }
 
 // Returns true if two groups have parts, and counts that show that they were in the same runs.
@@ -204,8 +224,8 @@ fn load_failures<Part: Key + Copy + Owned>(
   }
 
   for part, history in histories {
-    prove groups[history.label - 1].parts.has(part)
-      and groups[history.label - 1].tally.failed == history.tally.failed
+    spec group = groups[index_for_label(history.label)]
+    prove group.parts.has(part) and group.tally.failed == history.tally.failed
     if not (0 <= history.tally.failed - kept.of(part) <= not_kept) { return none }
   }
 
@@ -230,7 +250,7 @@ fn fits_saved_groups<Part: Key + Copy + Owned>(
     }
 
     history = histories.get(part) else return false
-    group = groups[history.label - 1].parts
+    group = groups[index_for_label(history.label)].parts
 
     // Only its first part checks the whole group, so a large one isn't read again for each part.
     if not involved.has(group[0]) { return false }

@@ -12,20 +12,17 @@ spec fn is_loaded<Part: Key + Copy + Owned>(
   0 <= index <= groups.size
     and (every i in 0..index {
       every part in groups[i].parts {
-        histories.get(part) is some(history) and history.label == i + 1
+        histories.get(part) is some(history) and index_for_label(history.label) == i
       }
     })
     and (every part in parts {
-      histories.get(part) is some(history) and history.label == index + 1
+      histories.get(part) is some(history) and index_for_label(history.label) == index
     })
     and every part, history in histories {
-      1 <= history.label <= groups.size
-        and groups[history.label - 1].tally.says(history.tally)
-        and if history.label <= index {
-          groups[history.label - 1].parts.has(part)
-        } else {
-          history.label == index + 1 and parts.has(part)
-        }
+      own = index_for_label(history.label)
+      0 <= own < groups.size
+        and groups[own].tally.says(history.tally)
+        and if own < index { groups[own].parts.has(part) } else { own == index and parts.has(part) }
     }
 }
 
@@ -78,7 +75,7 @@ spec fn is_with_its_group<Part: Key + Copy + Owned>(
   histories: Map<Part, History>,
 ) -> Bool {
   histories.get(part) is some(history)
-    and groups.get(history.label - 1) is some(group)
+    and groups.get(index_for_label(history.label)) is some(group)
     and group.parts.size > 0
     and parts.has(group.parts[0])
     and if part == group.parts[0] {
