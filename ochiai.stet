@@ -8,7 +8,7 @@
 pub module
 
 part key_laws, leads, leads_rules, ochiai_rules, ranking, ranking_rules, renaming, renaming_rules
-part saving, saving_rules, whats_left, whats_left_rules
+part saved_form, saving, saving_rules, whats_left, whats_left_rules
 part proofs/grouping
 part proofs/keeping
 part proofs/keys

@@ -1,44 +1,8 @@
 // Lets evidence be written as JSON or bytes, so that batches from several processes can be merged.
-// Labels mean nothing outside one Evidence, so it's saved as its groups.
+// Labels mean nothing outside one Evidence, so it's saved as its groups. saved_form.stet has the
+// layout.
 
 part of ochiai
-
-import bytes { Bytes }
-import json { Json }
-
-// Evidence that keeps its failures has more entries after its groups: a divider, which has no parts
-// and no runs, then the failures that weren't kept, with no parts, and then each kept failure.
-//
-// They have no field of their own. Bytes name even a field that's none, which would change the
-// other kind's saved form.
-pub data SavedEvidence<Part> { total: SavedTally, groups: List<SavedGroup<Part>> }
-pub data SavedGroup<Part> { parts: List<Part>, tally: SavedTally }
-
-fn SavedGroup.of_failures(take parts: List<Part>, failed: Count) -> SavedGroup<Part> {
-  SavedGroup { parts, tally: SavedTally { failed, passed: 0 } }
-}
-
-// No valid group is like this, so an older build refuses the batch, and doesn't misread it.
-fn SavedGroup.is_divider(self) -> Bool { @parts.is_empty() and @tally.counts().runs() == 0 }
-
-// A Tally without its defaults. With them, a count that was missing or misspelt would be read as 0,
-// which could clear the part that's at fault.
-pub data SavedTally { failed: Count, passed: Count } where failed <= tally.max_runs - passed
-
-fn SavedTally.new(counts: Tally) -> SavedTally {
-  SavedTally { failed: counts.failed, passed: counts.passed }
-}
-
-fn SavedTally.counts(self) -> Tally { Tally { failed: @failed, passed: @passed } }
-
-// Returns true if this has all or none of the total's failures, and all or none of its passes. Only
-// such counts tell just which runs a part was in.
-fn SavedTally.is_all_or_none_of(self, total: SavedTally) -> Bool {
-  (@failed == 0 or @failed == total.failed) and (@passed == 0 or @passed == total.passed)
-}
-
-pub SavedEvidence<Part: Json> is Json
-pub SavedEvidence<Part: Bytes<For>> is Bytes
 
 pub Evidence<Part: Key + Copy + Owned> is StandIn {
   rejection = "must list each part once, with at least one run and no more than the total, "
@@ -49,31 +13,14 @@ pub Evidence<Part: Key + Copy + Owned> is StandIn {
     claim never panics
     claim result.is_valid() and @is_saved_as(result)
 
-    parts = @histories.keys()
-    groups = @grouped(parts)
-    var entries =
-      groups.map(group => SavedGroup { parts: group.parts, tally: SavedTally(group.tally) })
-    spec listed = entries
-    proof @grouping_is_disjoint(groups, parts)
-    prove every at, group in listed {
-      group.parts == groups[at].parts and group.tally.says(groups[at].tally)
-    }
-
-    prove are_valid_groups(listed, SavedTally(@total))
-    prove @has_groups(listed)
-    proof @saved_groups_have_no_split(listed)
-
+    var saved = SavedEvidence { total: SavedTally(@total), groups: @saved_groups() }
+    spec groups = saved.groups
+    prove saved.group_count() == groups.size and saved.own_groups() == groups
     if @keeps_failures {
-      kept = @saved_failures()
-      proof @saved_failures_are_valid(listed, kept)
-      entries.push(SavedGroup.of_failures([], 0))
-      spec after = kept
-      entries.append(kept)
-      prove entries[listed.size + 1..] == after
+      saved.add_failures(@failures_not_kept(), @saved_failures())
+      proof @saved_failures_are_valid(groups, saved.kept_failures())
     }
 
-    saved = SavedEvidence { total: SavedTally(@total), groups: entries }
-    prove saved.group_count() == listed.size and saved.own_groups() == listed
     saved
   }
 
@@ -82,25 +29,47 @@ pub Evidence<Part: Key + Copy + Owned> is StandIn {
     claim (result is not none) == saved.is_valid()
     claim if result is some(evidence) { evidence.is_saved_as(saved) }
 
-    divider = saved.groups.find_where(entry => entry.is_divider())
-    groups = saved.groups[..divider else saved.groups.size]
-    prove groups == saved.own_groups()
-    histories = try load_groups(groups, saved.total)
-    if splits_a_group(groups, saved.total) { return none }
+    sections = try saved.sections()
+    histories = try load_groups(sections.groups, saved.total)
+    if splits_a_group(sections.groups, saved.total) { return none }
 
-    failures = match divider {
-      some(at) => try load_failures(saved.groups[at + 1..], saved.total, groups, histories)
+    failures = match sections.failures {
+      some(listed) => try load_failures(listed, saved.total, sections.groups, histories)
       none => Failures<Part>.new()
     }
 
     Evidence {
       total: saved.total.counts(),
-      keeps_failures: divider is not none,
+      keeps_failures: sections.failures is not none,
       histories,
-      next_label: label_for_index(groups.size),
+      next_label: label_for_index(sections.groups.size),
       failures,
     }
   }
+}
+
+fn Evidence.saved_groups(self) -> List<SavedGroup<Part>> {
+  claim @has_groups(result)
+  claim are_valid_groups(result, SavedTally(@total)) and has_no_split(result, SavedTally(@total))
+
+  parts = @histories.keys()
+  groups = @grouped(parts)
+  saved = groups.map(group => SavedGroup { parts: group.parts, tally: SavedTally(group.tally) })
+  proof @grouping_is_disjoint(groups, parts)
+  prove every at, group in saved {
+    group.parts == groups[at].parts and group.tally.says(groups[at].tally)
+  }
+
+  prove are_valid_groups(saved, SavedTally(@total))
+  prove @has_groups(saved)
+  proof @saved_groups_have_no_split(saved)
+  saved
+}
+
+fn Evidence.saved_failures(self) -> List<SavedGroup<Part>> {
+  claim @has_failures(result)
+
+  @failures.runs.map((parts, times) => SavedGroup.of_failures(parts, times))
 }
 
 // Loading labels the groups in the order that they're listed. So until more runs are added, a
@@ -164,42 +133,24 @@ fn splits_a_group<Part>(groups: [SavedGroup<Part>], total: SavedTally) -> Bool {
   false
 }
 
-// The failures that weren't kept follow from the total, but unless they're listed too, a run that
-// was lost from the batch would pass for one of them.
-fn Evidence.saved_failures(self) -> List<SavedGroup<Part>> {
-  claim @has_failures(result)
-
-  kept = @failures.runs.map((parts, times) => SavedGroup.of_failures(parts, times))
-  spec runs = kept
-  prove are_saved_as(@failures, runs)
-  var entries: List<SavedGroup<Part>> = [SavedGroup.of_failures([], @failures_not_kept())]
-  entries.append(kept)
-  prove entries[1..] == runs
-  entries
-}
-
-// Returns none unless the entries after the divider agree with the groups, which have been loaded.
+// Returns none unless the listed failures agree with the groups, which have been loaded.
 fn load_failures<Part: Key + Copy + Owned>(
-  entries: [SavedGroup<Part>],
+  listed: SavedFailures<Part>,
   total: SavedTally,
   groups: [SavedGroup<Part>],
   histories: Map<Part, History>,
 ) -> Failures<Part>? {
   proved require is_loaded(histories, groups, groups.size, [])
   claim never panics
-  claim (result is not none) == are_valid_failures(entries, total, groups)
+  claim (result is not none) == are_valid_failures(listed.not_kept, listed.kept, total, groups)
   claim if result is some(kept) {
-    are_saved_as(kept, entries[1..])
+    are_saved_as(kept, listed.kept)
       and kept.count <= total.failed
       and are_counted_in(kept, total.counts(), histories)
       and failures_respect_groups(kept, histories)
   }
 
-  first = try entries.first()
-  if not first.parts.is_empty() or entries.any(entry => entry.tally.passed > 0) { return none }
-  not_kept = first.tally.failed
-  runs = entries[1..]
-
+  SavedFailures { not_kept, kept: runs } = listed
   var failures = Failures<Part>.new()
   for at, run in runs {
     invariant failures.count <= total.failed and are_saved_as(failures, runs[..at])

@@ -3,11 +3,22 @@
 part of ochiai
 
 pub spec fn SavedEvidence.is_valid<Part: Key>(self) -> Bool {
-  are_valid_groups(@own_groups(), @total)
+  @is_laid_out()
+    and are_valid_groups(@own_groups(), @total)
     and has_no_split(@own_groups(), @total)
     and if @has_divider() {
-      are_valid_failures(@groups[@group_count() + 1..], @total, @own_groups())
+      are_valid_failures(@count_not_kept(), @kept_failures(), @total, @own_groups())
     }
+}
+
+// True if any divider is followed by a count with no parts, and nothing after it has passes.
+spec fn SavedEvidence.is_laid_out(self) -> Bool {
+  if @has_divider() {
+    @entry_after_divider() is some(count)
+      and count.parts.size == 0
+      and count.tally.passed == 0
+      and every run in @kept_failures() { run.tally.passed == 0 }
+  }
 }
 
 // How many entries come before the first that has no parts and no runs.
@@ -19,6 +30,19 @@ spec fn SavedEvidence.group_count(self) -> Int {
 spec fn SavedEvidence.has_divider(self) -> Bool { @group_count() < @groups.size }
 
 spec fn SavedEvidence.own_groups(self) -> [SavedGroup<Part>] { @groups[..@group_count()] }
+
+spec fn SavedEvidence.entry_after_divider(self) -> read SavedGroup<Part>? {
+  @groups.get(@group_count() + 1)
+}
+
+spec fn SavedEvidence.count_not_kept(self) -> Int {
+  if @entry_after_divider() is some(count) { count.tally.failed } else { 0 }
+}
+
+// The entries that come after the groups, the divider and that count.
+spec fn SavedEvidence.kept_failures(self) -> [SavedGroup<Part>] {
+  @groups[min(@group_count() + 2, @groups.size)..]
+}
 
 // True if each group has some of the total's runs, and no part is listed twice.
 spec fn are_valid_groups<Part: Key>(groups: [SavedGroup<Part>], total: SavedTally) -> Bool {
@@ -53,25 +77,18 @@ spec fn is_split<Part>(a: SavedGroup<Part>, b: SavedGroup<Part>, total: SavedTal
 }
 
 // True if these come to the total, each is of whole groups, and each part's failures are those that
-// were kept and at most all of the others. The first entry counts those that weren't kept.
+// were kept and at most all of the others.
 spec fn are_valid_failures<Part: Key>(
-  entries: [SavedGroup<Part>],
+  not_kept: Int,
+  runs: [SavedGroup<Part>],
   total: SavedTally,
   groups: [SavedGroup<Part>],
 ) -> Bool {
-  if not lists_failures(entries) { return false }
-  (not_kept, runs) = (entries[0].tally.failed, entries[1..])
   runs.sum(run => run.tally.failed) + not_kept == total.failed
     and (every run in runs { is_made_of(run.parts, groups) })
     and every group in groups {
       every part in group.parts { 0 <= group.tally.failed - times_with(runs, part) <= not_kept }
     }
-}
-
-spec fn lists_failures<Part>(entries: [SavedGroup<Part>]) -> Bool {
-  entries.size > 0
-    and entries[0].parts.size == 0
-    and every entry in entries { entry.tally.passed == 0 }
 }
 
 spec fn is_made_of<Part: Key>(parts: [Part], groups: [SavedGroup<Part>]) -> Bool {
@@ -118,8 +135,7 @@ pub spec fn Evidence.is_saved_as(self, saved: SavedEvidence<Part>) -> Bool {
     and @has_groups(saved.own_groups())
     and @keeps_failures == saved.has_divider()
     and if saved.has_divider() {
-      saved.group_count() + 2 <= saved.groups.size
-        and are_saved_as(@failures, saved.groups[saved.group_count() + 1..][1..])
+      saved.entry_after_divider() is not none and are_saved_as(@failures, saved.kept_failures())
     }
 }
 
