@@ -1,6 +1,5 @@
-// The claims of the calls that take a key. They can't be on those calls, since a user's release may
-// prove them again for the user's own key, which may panic, or be more than the prover can follow.
-// So each is on a function that only makes the call, and proved.stet gives those their keys.
+// The claims of the calls that take a key, each on a function that only makes the call.
+// RELEASING.md says why they can't be on the calls themselves.
 
 part of ochiai
 

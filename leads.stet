@@ -46,6 +46,7 @@ pub fn Evidence.leads_by<Part: Key + Copy + Owned, K: Ordered>(
   self,
   key: pure fn(Part) -> K,
 ) -> Leads<Part> fails FailuresNotKept | AmbiguousOrder<Part> {
+  // Its claims are on `proved_leads_by` in key_laws.stet. RELEASING.md says why.
   @check_failures_kept()
   parts = @parts_in_order_by(key)
   proof @any_order_lists_the_parts(parts)

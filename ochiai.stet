@@ -1,9 +1,6 @@
 // Ranks program parts, flags or inputs by their association with failing runs.
 //
-// A `must` line here, or a `pub` function with a `proved require` in any module that this imports,
-// would have each user's release prove our claims for their own types and keys, which can fail. So
-// that line is in proved.stet, and those functions are `internal`. A program that has claims of its
-// own still proves ours, so those that depend on a key are out of its reach, in key_laws.stet.
+// A claim or a `must` line in the wrong place can stop a user's release. See RELEASING.md.
 
 pub module
 

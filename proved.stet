@@ -1,9 +1,10 @@
 // The package's laws, stated about the runs themselves, which the package doesn't keep. This file
 // is only here for its proofs, and users can't import it.
 
-// This covers the whole package, through the imports below.
+// This covers the whole package, through the imports below. It has to stay here (RELEASING.md).
 must only panic explicitly
 
+part proved_uses
 part proofs/renaming_runs
 
 import bytes { Bytes }
@@ -529,47 +530,4 @@ pub fn rename_and_keep(batch: Evidence<Int>, runs: [Run], names: Map<Int, Int>) 
 
   proof renaming_keeps(batch, renamed, runs, names)
   renamed
-}
-
-// Generic code is proved only for the types and keys that something calls it with.
-pub fn rank_names(evidence: Evidence<Text>) -> List<Group<Text>>? { evidence.ranking() }
-
-pub fn rank_names_by_size(evidence: Evidence<Text>) -> List<Group<Text>>? {
-  evidence.proved_ranking_by(name => name.size)
-}
-
-// A user's release may prove the claims that it reaches again, for the user's own key or rule.
-// So those have to hold even for one that builds text, and may panic.
-pub fn use_any_key(evidence: Evidence<Text>, named: [Text], places: Map<Text, (Text, Int)>) {
-  _ = evidence.ranking_by(name => place_of(name, places))
-  _ = evidence.ranking_without_by(named, name => place_of(name, places))
-  _ = evidence.leads_by(name => place_of(name, places))
-  _ = evidence.renamed(name => place_of(name, places))
-}
-
-fn place_of(name: Text, places: Map<Text, (Text, Int)>) -> Text {
-  (file, line) = places.get(name) else panic("a user's key may panic")
-  "{file}:{line}"
-}
-
-pub fn rank_names_without(evidence: Evidence<Text>, named: [Text]) -> List<Group<Text>>? {
-  evidence.ranking_without(named)
-}
-
-pub fn lead_to_names(evidence: Evidence<Text>) -> Leads<Text> { evidence.leads() }
-
-pub fn send_names(batch: Evidence<Text>, as_json: Bool) -> Evidence<Text>? {
-  if as_json { via_json(batch) } else { via_bytes(batch) }
-}
-
-pub fn rename_names(evidence: Evidence<Text>, names: Map<Text, Text>) -> Evidence<Text> {
-  claim never panics
-
-  evidence.renamed(name => names.get(name) else name)
-}
-
-pub fn number_names(evidence: Evidence<Text>, numbers: Map<Text, Int>) -> Evidence<Int> {
-  claim never panics
-
-  evidence.renamed(name => numbers.get(name) else 0)
 }

@@ -52,6 +52,7 @@ pub fn Evidence.ranking_by<Part: Key + Copy + Owned, K: Ordered>(
   self,
   key: pure fn(Part) -> K,
 ) -> List<Group<Part>>? fails AmbiguousOrder<Part> {
+  // Its claims are on `proved_ranking_by` in key_laws.stet. RELEASING.md says why.
   parts = @parts_in_order_by(key)
   proof @any_order_lists_the_parts(parts)
   @ranked(parts)
@@ -66,7 +67,7 @@ fn Evidence.parts_in_order<Part: Key + Copy + Owned + Ordered>(self) -> List<Par
   parts
 }
 
-// This and `parts_sorted_by` have no claims, which would hide their code from proofs/keys.stet.
+// This and `parts_sorted_by` mustn't have claims (RELEASING.md). See proofs/keys.stet.
 fn Evidence.parts_in_order_by<Part: Key + Copy + Owned, K: Ordered>(
   self,
   key: pure fn(Part) -> K,

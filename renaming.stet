@@ -20,6 +20,7 @@ pub fn Evidence.renamed<Part: Key + Copy + Owned, Name: Key + Copy + Owned>(
   self,
   rule: pure fn(Part) -> Name,
 ) -> Evidence<Name> fails NameClash<Part> {
+  // Its claims are on `renamed_to`. RELEASING.md says why.
   @renamed_to(@names_by(rule))
 }
 
@@ -35,7 +36,7 @@ fn Evidence.names_by<Part: Key + Copy + Owned, Name: Key + Copy + Owned>(
   names
 }
 
-// The claims are here, where they don't depend on the rule.
+// Gives each part the name that `names` has for it.
 fn Evidence.renamed_to<Part: Key + Copy + Owned, Name: Key + Copy + Owned>(
   self,
   names: Map<Part, Name>,

@@ -51,6 +51,7 @@ pub fn Evidence.ranking_without_by<Part: Key + Copy + Owned, K: Ordered>(
   named: [Part],
   key: pure fn(Part) -> K,
 ) -> List<Group<Part>>? fails FailuresNotKept | AmbiguousOrder<Part> {
+  // Its claims are on `proved_ranking_without_by` in key_laws.stet. RELEASING.md says why.
   @check_failures_kept()
   parts = @parts_in_order_by(key)
   proof @any_order_lists_the_parts(parts)
