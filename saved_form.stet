@@ -44,7 +44,6 @@ fn SavedEvidence.add_failures<Part: Key>(
   @groups.push(SavedGroup.divider())
   @groups.push(SavedGroup.of_failures([], not_kept))
   @groups.append(kept)
-  prove @group_count() == (old @groups).size
 }
 
 // A batch's entries, told apart. It has no `failures` if it's of the kind that keeps none.

@@ -15,7 +15,6 @@ pub Evidence<Part: Key + Copy + Owned> is StandIn {
 
     var saved = SavedEvidence { total: SavedTally(@total), groups: @saved_groups() }
     spec groups = saved.groups
-    prove saved.group_count() == groups.size and saved.own_groups() == groups
     if @keeps_failures {
       saved.add_failures(@failures_not_kept(), @saved_failures())
       proof @saved_failures_are_valid(groups, saved.kept_failures())
@@ -157,6 +156,7 @@ fn load_failures<Part: Key + Copy + Owned>(
     invariant every done in runs[..at] { is_made_of(done.parts, groups) }
     invariant failures_respect_groups(failures, histories)
 
+    // Once the runs so far come to more than the total, all of them must too.
     prove runs[..at].sum(done => done.tally.failed) + run.tally.failed
       <= runs.sum(each => each.tally.failed)
     if run.tally.failed > total.failed - failures.count { return none }
@@ -175,6 +175,7 @@ fn load_failures<Part: Key + Copy + Owned>(
   }
 
   for part, history in histories {
+    // A history has the counts of its part's saved group, which is what the rule is about.
     spec group = groups[index_for_label(history.label)]
     prove group.parts.has(part) and group.tally.failed == history.tally.failed
     if not (0 <= history.tally.failed - kept.of(part) <= not_kept) { return none }

@@ -50,6 +50,7 @@ proof fn Evidence.grouping_is_disjoint(self, groups: [Group<Part>], parts: [Part
 
   claim every group in groups { has_no_repeats(group.parts) }
 
+  // Groups that shared a part would have the same parts, and so start with the same one.
   prove every a in groups {
     every b in groups {
       every part in a.parts {

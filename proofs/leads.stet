@@ -217,6 +217,7 @@ proof fn Evidence.step_gives_lead(
     }
   }
 
+  // The step has a group just when the lead should have its parts. The next two follow from this.
   prove every number, group in groups {
     every part in group.parts {
       step.groups.has(number)

@@ -16,8 +16,7 @@ proof fn groups_can_be_sorted<Part>(groups: [Group<Part>]) {
   }
 }
 
-// A stable sort by score ranks groups that were in order of their first parts. The prover can find
-// this itself, but it's the reason that ties come out in the user's order.
+// A stable sort by score ranks groups that were in order of their first parts.
 proof fn Evidence.sorting_ranks(
   self,
   unsorted: [Group<Part>],
@@ -31,6 +30,7 @@ proof fn Evidence.sorting_ranks(
   require keeps_ties(groups, unsorted, (a, b) => a.tally.outscores(b.tally))
   claim @is_sorted_by_score(groups, before)
 
+  // The prover can find this itself, but it's the reason that ties come out in the user's order.
   prove every j in 0..groups.size {
     every i in 0..j { ranks_above(groups[i], groups[j], before) }
   } by {

@@ -94,8 +94,6 @@ pub proof fn Evidence.rankings_without_agree(
   require is_asymmetric(before)
   claim ours == theirs
 
-  prove @is_ranking_without(named, theirs, before)
-
   @counts_decide_the_ranking(ours, theirs, before)
 }
 
