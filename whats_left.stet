@@ -71,10 +71,7 @@ fn Evidence.ranked_without(self, named: [Part], parts: [Part]) -> List<Group<Par
   if left.all == 0 { return none }
   whole = @grouped(parts)
   groups = whole.map(group => group.recounted(left))
-  prove every group in groups { @has_counts_without(named, group) } by {
-    @first_part_has_the_counts(named, group)
-  }
-
+  proof @recounting_keeps_groups(named, whole, groups, (a, b) => is_earlier(parts, a, b))
   @sorted_by_score(groups, parts)
 }
 

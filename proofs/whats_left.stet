@@ -13,13 +13,27 @@ proof fn Evidence.groups_share_what_is_left(self, named: [Part], a: Part, b: Par
   }
 }
 
-// So a group has the right counts if they're right for its first part.
-proof fn Evidence.first_part_has_the_counts(self, named: [Part], group: Group<Part>) {
-  require @is_group(group), group.all_failures == @failures_left(named)
-  require @is_tally_without(named, group.parts[0], group.tally)
-  claim @has_counts_without(named, group)
+// So groups that are given their first parts' counts have the right ones, and keep their places.
+proof fn Evidence.recounting_keeps_groups(
+  self,
+  named: [Part],
+  whole: [Group<Part>],
+  groups: [Group<Part>],
+  before: fn(Part, Part) -> Bool,
+) {
+  require @is_grouping(whole, before), start_in_order(whole, before), groups.size == whole.size
+  require every at, group in groups {
+    group.parts == whole[at].parts
+      and group.all_failures == @failures_left(named)
+      and @is_tally_without(named, whole[at].parts[0], group.tally)
+  }
 
-  prove every part in group.parts { @is_tally_without(named, part, group.tally) } by {
+  claim @is_grouping(groups, before) and start_in_order(groups, before)
+  claim every group in groups { @has_counts_without(named, group) }
+
+  prove every group in groups {
+    every part in group.parts { @is_tally_without(named, part, group.tally) }
+  } by {
     @groups_share_what_is_left(named, part, group.parts[0])
   }
 }
