@@ -1,10 +1,21 @@
 # ochiai
 
-Ranks program parts, flags or inputs by their association with failing runs, and groups those that
-the evidence can't tell apart. The ranking is the same however the runs are ordered, split into
-batches or merged.
+This Stet package helps you find what's causing failures. You tell it which parts each run involved,
+and whether that run passed or failed. It ranks the parts by how closely they go with the failures,
+and groups those that the runs can't tell apart. A part can be a line of code, a flag, an input or a
+factory's machine. The ranking is the same however the runs are ordered, split into batches or merged.
 
-Add it to a Stet project with `stet add PATH/TO/THIS/FOLDER debug/ochiai`.
+## Your first ranking
+
+With `stet` installed, make a program and add the package to it.
+
+```sh
+stet new blame tool empty
+cd blame
+stet add PATH/TO/THIS/FOLDER debug/ochiai
+```
+
+Replace src/main.stet with this, and run it with `stet run`.
 
 ```stet
 import debug/ochiai { Evidence }
@@ -23,6 +34,9 @@ fn main() {
   for group in groups { Console.print("{group.score().to_fixed(2)} {group.parts.join(", ")}") }
 }
 ```
+
+It prints:
+
 ```text
 1.00 cache, evict
 0.82 parse
@@ -31,28 +45,56 @@ fn main() {
 
 A part's score is `its failed runs / sqrt(all failed runs * its runs)`, from 0 to 1. A high score
 shows association, and doesn't prove cause. Here no run had `cache` without `evict`, so it would take
-such a run to choose between them. demo/main.stet shows a factory that merges two shifts' evidence.
+such a run to choose between them. A part that was only in passing runs scores 0, and one that was in
+no run isn't ranked.
+
+For a longer example, run `stet run demo/main.stet` in this folder. It shows a factory that merges two
+shifts' evidence.
+
+## How far you can rely on it
+
+For parts that are Ints, it's **proved** that:
+
+- the counts and groups are those of your runs, and the groups are in exact order of score
+- the order of the runs, and how they're batched, never change the ranking
+- with failures kept, the same goes for what's left and the leads, which count each failure once
+- evidence that's converted to its saved form and back has the same counts and groups
+- renamed evidence has the counts and groups of the same runs under the new names.
+
+For Text parts, what each single call does is proved too, apart from most calls that take a key. Other
+types of part, the float from `score()`, the exact text and bytes that are saved, and that your program
+can be released are **only tested**. [What's proved](#whats-proved) has the details and the limits.
 
 ## Several faults
 
 The biggest fault fills the top of the ranking, and hides the others. Evidence that keeps its failures
 can set aside those that are explained, and rank what's left. Here `cache` and `font` are both faulty.
+This example and the next are whole programs too, to put in src/main.stet.
 
 ```stet
-var evidence = Evidence<Text>.new(keeps_failures: true)
-evidence.record(["main", "parse", "cache"], :failed, times: 6)
-evidence.record(["main", "parse"], :passed, times: 2)
-evidence.record(["main", "render", "font"], :failed, times: 2)
-evidence.record(["main", "render"], :passed, times: 4)
+import debug/ochiai { Evidence }
 
-ranking = evidence.ranking()                  // cache, main, parse, font, render
-left = evidence.ranking_without(["cache"])    // font, render, main, cache, parse
+fn main() {
+  var evidence = Evidence<Text>.new(keeps_failures: true)
+  evidence.record(["main", "parse", "cache"], :failed, times: 6)
+  evidence.record(["main", "parse"], :passed, times: 2)
+  evidence.record(["main", "render", "font"], :failed, times: 2)
+  evidence.record(["main", "render"], :passed, times: 4)
 
-for lead in evidence.leads().leads {
-  Console.print("{lead.groups[0].parts.join(", ")} explains {lead.explains()} failures")
+  ranking = evidence.ranking() else []
+  Console.print("All runs: {ranking.map(group => group.parts[0]).join(", ")}")
+
+  left = evidence.ranking_without(["cache"]) else []
+  Console.print("Without cache: {left.map(group => group.parts[0]).join(", ")}")
+
+  for lead in evidence.leads().leads {
+    Console.print("{lead.groups[0].parts.join(", ")} explains {lead.explains()} failures")
+  }
 }
 ```
 ```text
+All runs: cache, main, parse, font, render
+Without cache: font, render, main, cache, parse
 cache explains 6 failures
 font explains 2 failures
 ```
@@ -69,26 +111,32 @@ group of what's left, and so on, until no failure left involves any part.
 puts its own folder in front of a file's name, so one fault would get a lead for each worker.
 
 ```stet
-var first = Evidence<Text>.new(keeps_failures: true)
-first.record(["w1/parse", "w1/cache"], :failed, times: 2)
-first.record(["w1/parse"], :passed)
+import debug/ochiai { Evidence }
 
-var second = Evidence<Text>.new(keeps_failures: true)
-second.record(["w2/parse", "w2/cache"], :failed)
-second.record(["w2/parse", "w2/render"], :passed, times: 3)
+fn main() {
+  var first = Evidence<Text>.new(keeps_failures: true)
+  first.record(["w1/parse", "w1/cache"], :failed, times: 2)
+  first.record(["w1/parse"], :passed)
 
-var evidence = Evidence<Text>.new(keeps_failures: true)
-for batch in [first, second] {
-  evidence.merge(batch.renamed(path => Text(path.cut('/').1 else path)))
-}
+  var second = Evidence<Text>.new(keeps_failures: true)
+  second.record(["w2/parse", "w2/cache"], :failed)
+  second.record(["w2/parse", "w2/render"], :passed, times: 3)
 
-ranking = evidence.ranking()  // cache, parse, render
+  var evidence = Evidence<Text>.new(keeps_failures: true)
+  for batch in [first, second] {
+    evidence.merge(batch.renamed(path => Text(path.cut('/').1 else path)))
+  }
 
-for lead in evidence.leads().leads {
-  Console.print("{lead.groups[0].parts.join(", ")} explains {lead.explains()} failures")
+  ranking = evidence.ranking() else []
+  Console.print("Both workers: {ranking.map(group => group.parts[0]).join(", ")}")
+
+  for lead in evidence.leads().leads {
+    Console.print("{lead.groups[0].parts.join(", ")} explains {lead.explains()} failures")
+  }
 }
 ```
 ```text
+Both workers: cache, parse, render
 cache explains 3 failures
 ```
 
@@ -99,22 +147,26 @@ the same runs can be given one name, and they become one part.
 **A rule is only checked within each batch.** If it gives one name to `w1/db/util` in one batch and
 `w2/net/util` in another, it may be accepted for both, and merging then counts them as one part.
 
+**One function can't fail with two kinds of `NameClash`.** A clash holds the old parts, so renaming
+Text fails with a `NameClash<Text>`, and renaming Ints with a `NameClash<Int>`. A function that renames
+evidence of two types of part only compiles if it catches one of the two.
+
 ## Calls
 
 | On an `Evidence<Part>` | What it does |
 |-|-|
-| `new(keeps_failures = false)` | Starts evidence with no runs. It stays that kind, which its field `keeps_failures` tells. |
-| `record(parts, outcome, times = 1)` | Adds a run that `:passed` or `:failed`, or `times` such runs. A part that's listed twice counts once. |
-| `merge(other)` | Adds all the runs of other evidence. Merging a batch twice counts it twice. |
-| `renamed(rule)` | Returns evidence of the same kind and runs, with the parts that the rule gives, which may be of another type. The rule is called once for each part that was in a run. It fails with `NameClash`, which has the old parts `a` and `b`, if it gives one name to two that some run separates. |
-| `ranking()` | Returns the groups, highest score first, or none if no run has failed. A group's parts are in `<` order, and groups that tie are in order of their first parts. |
-| `ranking_by(key)` | The same, with the parts ordered by a key, as in `flag => flag.name`. It fails with `AmbiguousOrder` if the key doesn't put two parts in order. |
-| `ranking_without(parts)` | The ranking with every failed run that involved any of these parts set aside, or none if no failure is left. Counts and scores are those of the runs left. The groups are those of the whole evidence, and all are listed. |
-| `leads()` | Returns the `leads`, and how many failures are `unexplained`, which are those with no parts. |
-| `ranking_without_by(parts, key)`, `leads_by(key)` | The same, by a key. They refuse the keys that `ranking_by` does. |
-| `failures_not_kept()` | How many failed runs weren't kept. If any, the four calls above fail with `FailuresNotKept`, whose `count` is this. |
-| `total`, `tally_of(part)` | How many runs `failed` and `passed`, in all or with that part. |
-| `separates(a, b)` | Whether some run had one of these parts and not the other. |
+| `new(keeps_failures = false)` | It starts evidence with no runs. The evidence stays that kind, which its field `keeps_failures` tells. |
+| `record(parts, outcome, times = 1)` | It adds a run that `:passed` or `:failed`, or `times` such runs, so `times: 0` does nothing. A part that's listed twice counts once. |
+| `merge(other)` | It adds all the runs of other evidence. Merging a batch twice counts it twice. |
+| `renamed(rule)` | It returns evidence of the same kind and runs, with the parts that the rule gives, which may be of another type. The rule is called once for each part that was in a run. It fails with `NameClash`, which has the old parts `a` and `b`, if the rule gives one name to two that some run separates. |
+| `ranking()` | It returns the groups, highest score first, or none if no run has failed. A group's parts are in `<` order, and groups that tie are in order of their first parts. |
+| `ranking_by(key)` | It does the same, with the parts ordered by a key, as in `flag => flag.name`. It fails with `AmbiguousOrder` if the key doesn't put two parts in order. |
+| `ranking_without(parts)` | It returns the ranking with every failed run that involved any of these parts set aside, or none if no failure is left. Counts and scores are those of the runs left. The groups are those of the whole evidence, and all are listed. |
+| `leads()` | It returns the `leads`, and how many failures are `unexplained`, which are those with no parts. |
+| `ranking_without_by(parts, key)`, `leads_by(key)` | They do the same, by a key. They refuse the keys that `ranking_by` does. |
+| `failures_not_kept()` | It returns how many failed runs weren't kept. The four calls above need that to be 0, and otherwise fail with `FailuresNotKept`, whose `count` is this. |
+| `total`, `tally_of(part)` | They give how many runs `failed` and `passed`, in all or with that part. |
+| `separates(a, b)` | It returns whether some run had one of these parts and not the other. |
 
 A `Group` has its `parts`, their `tally` and a `score()` for display. Two very close scores can round
 to one float, so `a.outscores(b)` gives the exact comparison, even between different rankings. Tallies
@@ -123,6 +175,8 @@ have no such comparison, since a score also depends on how many runs failed in a
 A `Lead` has its `groups`: the top one, and then any that tie with it exactly and were in the very same
 failures left. `explains()` is the failures that it newly explains, and `passes()` and `score()` are
 as they were at that step.
+
+## Limits and costs
 
 - **Parts** can be of any type that can be a Map's key, such as numbers, text, tuples, records and
   variants. `ranking` needs `<` too, which a record gets from `is Ordered`. For a float, record
@@ -135,9 +189,11 @@ as they were at that step.
 - **Releasing.** No type of part or key is known to stop a release. If your program has any claim of
   its own, its release proves the package's claims again for your type of part, which takes about a
   minute. If that ever fails, record your parts as Text or Ints, for which they're proved.
-- **The two kinds** merge in either direction. Evidence that keeps failures takes the other's kept
-  ones, and counts the rest as not kept. Evidence that doesn't keeps none, so it suits batches that
-  only have passes.
+- **Your own proofs** find no claims on `ranking_by`, `ranking_without_by` or `leads_by`, since claims
+  there could stop your release. `ranking`, `ranking_without` and `leads` do have theirs.
+- **The two kinds** of evidence, which keep failures or don't, merge in either direction. Evidence
+  that keeps failures takes the other's kept ones, and counts the rest as not kept. Evidence that
+  doesn't keeps none, so it suits batches that only have passes.
 - **Cost.** Unless failures are kept, memory grows only with the number of different parts. `record`
   takes time for the parts of that run, `merge` for those of `other`, and a ranking sorts all the
   parts. With a million parts, recording 2,000 runs of 10,000 parts each took 1 to 1.5 s, and
@@ -148,7 +204,7 @@ as they were at that step.
 - **Renaming** takes time for each part, and for each kept failure's parts. With a million parts and
   200 such failures, it took 0.8 to 1.2 s (test/large_renaming.stet).
 
-### The saved form
+## The saved form
 
 A batch has its `total` and its `groups`, each with `parts` and a `tally`. If it keeps failures, that
 list goes on with a divider, the number of failures that weren't kept, and each different kept failure.
@@ -261,8 +317,7 @@ including near ties and runs that don't fit. Only tests cover:
 
 That a program can be released is only tested. test/releasing.sh and test/every_call.sh add the
 package to new programs, release them, and check their answers. slow/own_claim.sh does so for programs
-that have a claim of their own, and for more types of part. It takes minutes, so run it by hand after
-changing a claim or a proof.
+that have a claim of their own, and for more types of part.
 
 Loading can't tell whether the saved runs really happened. It only catches a split group by the
 none-or-all rule under "Saving", and otherwise takes the groups on trust. Two groups that each have 2
@@ -272,3 +327,12 @@ program that writes a batch has to put parts that were in the same runs in one g
 Two internal assumptions are checked at run time, and would panic: that a score is finite, and that
 fewer than 2^63 labels are used to track the groups. `record` and `merge` are proved to use at most
 one label for each part that they're given, so running out would take centuries of work.
+
+## Working on the package
+
+`stet prove --thorough` checks the proofs, and `stet test --thorough --scripts` runs the tests, which
+include this page's examples. Read RELEASING.md before you change a claim, and NOTES.md for the rules
+that must always hold.
+
+Each feature has a file for its code and claims, such as ranking.stet. Its `_rules` file says what a
+correct answer is, and its lemmas are in proofs/. proved.stet has the laws that span several calls.
