@@ -1,5 +1,10 @@
 # Notes
 
+## Open question
+- Is splitting `from_stand_in` into smaller functions worth breaking an upgrade? Every program that has
+  recorded its saved types would stop compiling until it accepted `Evidence:same` (RELEASING.md). I've
+  assumed not, so it's still one function.
+
 ## Rules that must always hold
 1. I get the same ranking however my runs are ordered, split into batches, merged or saved. With
    failures kept, the same goes for what's left and the leads.

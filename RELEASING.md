@@ -1,6 +1,6 @@
 # Keeping a user's release working
 
-Read this before you add or move a claim, a `proved require` or a `must` line.
+Read this before you add or move a claim, a `proved require` or a `must` line, or change saving.
 
 A user's release can prove this package's claims again, for the user's own types of part, keys and
 rules. That takes minutes, and if one proof fails, nothing is built. `stet prove` here doesn't show
@@ -24,6 +24,12 @@ program with any claim of its own, which does prove them, should only reach ones
    that didn't depend on it would hide their code from proofs/keys.stet, which has to read it.
 6. **Don't remove a step from a slow proof just because it passes here without it.** A user's release
    has to find that proof again for its own type. A comment keeps `stet prove --prune` off a step.
+7. **Don't reshape the code that saving or loading runs.** That's saving.stet, saved_form.stet and all
+   that they call, such as `grouped` and `Failures.add`. A program that saves evidence as bytes has a
+   copy of that code in its saved/ folder, and Stet can't prove that ours still does the same after
+   even a new helper, constant or local. The program then doesn't compile until its author vouches
+   with `Evidence:same`. A mere rename still stops its release until they run `stet accept`. Comments,
+   claims, proofs and moves between a module's parts are free.
 
 ## What catches a mistake
 
@@ -32,7 +38,11 @@ program with any claim of its own, which does prove them, should only reach ones
 | `use_any_key` in proved_uses.stet, by `stet prove` | The claims that a user reaches hold for a key or a rule that builds text, and may panic. |
 | test/every_call.sh | A program that makes every call is released without proving any of our claims. |
 | test/releasing.sh | Several programs are released, and give the right answers. |
+| test/upgrading.sh | A program that recorded its saved types with an earlier version is released, with nothing to accept. |
 | slow/own_claim.sh | Programs that have a claim of their own are released, with many types of part. |
 
 The gate doesn't run slow/own_claim.sh, which takes minutes. After you change a claim or a proof, run
 `sh slow/own_claim.sh` from the top of the project.
+
+If a change to saving is worth what it costs users, say in README.md what they have to accept, and
+replace test/helpers/recorded/ with the saved/ folder that `stet accept` then writes for that program.

@@ -1,6 +1,9 @@
 // Lets evidence be written as JSON or bytes, so that batches from several processes can be merged.
 // Labels mean nothing outside one Evidence, so it's saved as its groups. saved_form.stet has the
 // layout.
+//
+// Users' projects keep a copy of the code that runs here, and stop compiling if it's reshaped. Only
+// comments, claims and proofs can change freely (RELEASING.md).
 
 part of ochiai
 
@@ -13,13 +16,31 @@ pub Evidence<Part: Key + Copy + Owned> is StandIn {
     claim never panics
     claim result.is_valid() and @is_saved_as(result)
 
-    var saved = SavedEvidence { total: SavedTally(@total), groups: @saved_groups() }
-    spec groups = saved.groups
-    if @keeps_failures {
-      saved.add_failures(@failures_not_kept(), @saved_failures())
-      proof @saved_failures_are_valid(groups, saved.kept_failures())
+    parts = @histories.keys()
+    groups = @grouped(parts)
+    var entries =
+      groups.map(group => SavedGroup { parts: group.parts, tally: SavedTally(group.tally) })
+    spec listed = entries
+    proof @grouping_is_disjoint(groups, parts)
+    prove every at, group in listed {
+      group.parts == groups[at].parts and group.tally.says(groups[at].tally)
     }
 
+    prove are_valid_groups(listed, SavedTally(@total))
+    prove @has_groups(listed)
+    proof @saved_groups_have_no_split(listed)
+
+    if @keeps_failures {
+      kept = @saved_failures()
+      proof @saved_failures_are_valid(listed, kept)
+      entries.push(SavedGroup.of_failures([], 0))  // The divider.
+      spec after = kept
+      entries.append(kept)
+      prove entries[listed.size + 1..] == after
+    }
+
+    saved = SavedEvidence { total: SavedTally(@total), groups: entries }
+    prove saved.group_count() == listed.size and saved.own_groups() == listed
     saved
   }
 
@@ -28,83 +49,46 @@ pub Evidence<Part: Key + Copy + Owned> is StandIn {
     claim (result is not none) == saved.is_valid()
     claim if result is some(evidence) { evidence.is_saved_as(saved) }
 
-    sections = try saved.sections()
-    histories = try load_groups(sections.groups, saved.total)
-    if splits_a_group(sections.groups, saved.total) { return none }
+    // First, the groups are the entries before the divider, or all of them if there's none.
+    total = saved.total.counts()
+    divider = saved.groups.find_where(entry => entry.is_divider())
+    groups = saved.groups[..divider else saved.groups.size]
+    prove groups == saved.own_groups()
 
-    failures = match sections.failures {
-      some(listed) => try load_failures(listed, saved.total, sections.groups, histories)
+    // Next, each group is checked and labeled. Labels count up from 1 in the order of the groups,
+    // so `groups[label - 1]` is a part's group, until more runs are added.
+    var histories = Map<Part, History>(), label = unseen + 1
+    for index, group in groups {
+      invariant label == index + 1
+      invariant is_loaded(histories, groups, index, [])
+
+      // Every group so far has passed the checks below.
+      invariant every done in groups[..index] { done.is_valid(saved.total) }
+
+      counts = group.tally.counts()
+      if counts.runs() == 0 or not counts.is_within(total) { return none }
+      for at, part in group.parts {
+        invariant is_loaded(histories, groups, index, group.parts[..at])
+        invariant has_no_repeats(group.parts[..at])
+
+        if histories.has(part) { return none }
+        histories[part] = History { tally: counts, label }
+      }
+
+      label += 1
+    }
+
+    if splits_a_group(groups, saved.total) { return none }
+
+    // Last, the entries after the divider have to agree with those groups.
+    failures = match divider {
+      some(at) => try load_failures(saved.groups[at + 1..], saved.total, groups, histories)
       none => Failures<Part>.new()
     }
 
-    Evidence {
-      total: saved.total.counts(),
-      keeps_failures: sections.failures is not none,
-      histories,
-      next_label: label_for_index(sections.groups.size),
-      failures,
-    }
+    keeps_failures = divider is not none
+    Evidence { total, keeps_failures, histories, next_label: label, failures }
   }
-}
-
-fn Evidence.saved_groups(self) -> List<SavedGroup<Part>> {
-  claim @has_groups(result)
-  claim are_valid_groups(result, SavedTally(@total)) and has_no_split(result, SavedTally(@total))
-
-  parts = @histories.keys()
-  groups = @grouped(parts)
-  saved = groups.map(group => SavedGroup { parts: group.parts, tally: SavedTally(group.tally) })
-  proof @grouping_is_disjoint(groups, parts)
-  prove every at, group in saved {
-    group.parts == groups[at].parts and group.tally.says(groups[at].tally)
-  }
-
-  prove are_valid_groups(saved, SavedTally(@total))
-  prove @has_groups(saved)
-  proof @saved_groups_have_no_split(saved)
-  saved
-}
-
-fn Evidence.saved_failures(self) -> List<SavedGroup<Part>> {
-  claim @has_failures(result)
-
-  @failures.runs.map((parts, times) => SavedGroup.of_failures(parts, times))
-}
-
-// Loading labels the groups in the order that they're listed. So until more runs are added, a
-// part's label leads straight back to its saved group.
-fn label_for_index(index: Size) -> Label { unseen + 1 + index }
-
-fn index_for_label(label: Label) -> Int { label - (unseen + 1) }
-
-// Returns each part's history, or none if a group's counts are impossible or a part is repeated.
-fn load_groups<Part: Key + Copy + Owned>(
-  groups: [SavedGroup<Part>],
-  total: SavedTally,
-) -> Map<Part, History>? {
-  claim never panics
-  claim (result is not none) == are_valid_groups(groups, total)
-  claim if result is some(histories) { is_loaded(histories, groups, groups.size, []) }
-
-  var histories = Map<Part, History>()
-  for index, group in groups {
-    invariant is_loaded(histories, groups, index, [])
-
-    // Every group so far has passed the checks below.
-    invariant every done in groups[..index] { done.is_valid(total) }
-
-    counts = group.tally.counts()
-    if counts.runs() == 0 or not counts.is_within(total.counts()) { return none }
-    for at, part in group.parts {
-      invariant is_loaded(histories, groups, index, group.parts[..at])
-      invariant has_no_repeats(group.parts[..at])
-
-      if histories.has(part) { return none }
-      histories[part] = History { tally: counts, label: label_for_index(index) }
-    }
-  }
-
-  histories
 }
 
 // Returns true if two groups have parts, and counts that show that they were in the same runs.
@@ -132,24 +116,44 @@ fn splits_a_group<Part>(groups: [SavedGroup<Part>], total: SavedTally) -> Bool {
   false
 }
 
-// Returns none unless the listed failures agree with the groups, which have been loaded.
+// Returns the entries that follow the divider. The failures that weren't kept follow from the
+// total, but unless they're listed too, a run that was lost from the batch would pass for one of
+// them.
+fn Evidence.saved_failures(self) -> List<SavedGroup<Part>> {
+  claim @has_failures(result)
+
+  kept = @failures.runs.map((parts, times) => SavedGroup.of_failures(parts, times))
+  spec runs = kept
+  prove are_saved_as(@failures, runs)
+  var entries: List<SavedGroup<Part>> = [SavedGroup.of_failures([], @failures_not_kept())]
+  entries.append(kept)
+  prove kept_in(entries) == runs
+  entries
+}
+
+// Returns none unless the entries after the divider agree with the groups, which have been loaded.
 fn load_failures<Part: Key + Copy + Owned>(
-  listed: SavedFailures<Part>,
+  entries: [SavedGroup<Part>],
   total: SavedTally,
   groups: [SavedGroup<Part>],
   histories: Map<Part, History>,
 ) -> Failures<Part>? {
   proved require is_loaded(histories, groups, groups.size, [])
   claim never panics
-  claim (result is not none) == are_valid_failures(listed.not_kept, listed.kept, total, groups)
+  claim (result is not none) == are_valid_failures(entries, total, groups)
   claim if result is some(kept) {
-    are_saved_as(kept, listed.kept)
+    are_saved_as(kept, kept_in(entries))
       and kept.count <= total.failed
       and are_counted_in(kept, total.counts(), histories)
       and failures_respect_groups(kept, histories)
   }
 
-  SavedFailures { not_kept, kept: runs } = listed
+  // The first entry counts the failures that weren't kept, and each of the rest is one that was.
+  first = try entries.first()
+  if not first.parts.is_empty() or entries.any(entry => entry.tally.passed > 0) { return none }
+  not_kept = first.tally.failed
+  runs = entries[1..]
+
   var failures = Failures<Part>.new()
   for at, run in runs {
     invariant failures.count <= total.failed and are_saved_as(failures, runs[..at])
@@ -160,7 +164,7 @@ fn load_failures<Part: Key + Copy + Owned>(
     prove runs[..at].sum(done => done.tally.failed) + run.tally.failed
       <= runs.sum(each => each.tally.failed)
     if run.tally.failed > total.failed - failures.count { return none }
-    if not fits_saved_groups(run.parts, groups, histories) { return none }
+    if not has_whole_groups(run.parts, groups, histories) { return none }
     spec earlier = failures
     failures.add(run.parts, run.tally.failed, histories)
     proof adding_keeps_groups_whole(failures, earlier, run.parts, histories)
@@ -185,7 +189,7 @@ fn load_failures<Part: Key + Copy + Owned>(
 }
 
 // Returns true if each of these parts is in a group, and all the rest of that group is here too.
-fn fits_saved_groups<Part: Key + Copy + Owned>(
+fn has_whole_groups<Part: Key + Copy + Owned>(
   parts: [Part],
   groups: [SavedGroup<Part>],
   histories: Map<Part, History>,
@@ -201,8 +205,9 @@ fn fits_saved_groups<Part: Key + Copy + Owned>(
       _rest.has(done) or is_with_its_group(done, parts, groups, histories)
     }
 
+    // The groups have just been loaded, which labeled the first of them 1, the next 2, and so on.
     history = histories.get(part) else return false
-    group = groups[index_for_label(history.label)].parts
+    group = groups[history.label - 1].parts
 
     // Only its first part checks the whole group, so a large one isn't read again for each part.
     if not involved.has(group[0]) { return false }

@@ -3,22 +3,11 @@
 part of ochiai
 
 pub spec fn SavedEvidence.is_valid<Part: Key>(self) -> Bool {
-  @is_laid_out()
-    and are_valid_groups(@own_groups(), @total)
+  are_valid_groups(@own_groups(), @total)
     and has_no_split(@own_groups(), @total)
     and if @has_divider() {
-      are_valid_failures(@count_not_kept(), @kept_failures(), @total, @own_groups())
+      are_valid_failures(@failure_entries(), @total, @own_groups())
     }
-}
-
-// True if any divider is followed by a count with no parts, and nothing after it has passes.
-spec fn SavedEvidence.is_laid_out(self) -> Bool {
-  if @has_divider() {
-    @entry_after_divider() is some(count)
-      and count.parts.size == 0
-      and count.tally.passed == 0
-      and every run in @kept_failures() { run.tally.passed == 0 }
-  }
 }
 
 // How many entries come before the first that has no parts and no runs.
@@ -31,17 +20,26 @@ spec fn SavedEvidence.has_divider(self) -> Bool { @group_count() < @groups.size 
 
 spec fn SavedEvidence.own_groups(self) -> [SavedGroup<Part>] { @groups[..@group_count()] }
 
-spec fn SavedEvidence.entry_after_divider(self) -> read SavedGroup<Part>? {
-  @groups.get(@group_count() + 1)
+// The entries after the divider.
+spec fn SavedEvidence.failure_entries(self) -> [SavedGroup<Part>] {
+  if @has_divider() { @groups[@group_count() + 1..] } else { [] }
 }
 
-spec fn SavedEvidence.count_not_kept(self) -> Int {
-  if @entry_after_divider() is some(count) { count.tally.failed } else { 0 }
+// True if those entries start with a count that has no parts, and none of them has passes.
+spec fn lists_failures<Part>(entries: [SavedGroup<Part>]) -> Bool {
+  entries.size > 0
+    and entries[0].parts.size == 0
+    and every entry in entries { entry.tally.passed == 0 }
 }
 
-// The entries that come after the groups, the divider and that count.
-spec fn SavedEvidence.kept_failures(self) -> [SavedGroup<Part>] {
-  @groups[min(@group_count() + 2, @groups.size)..]
+// How many failures those entries say weren't kept.
+spec fn not_kept_in<Part>(entries: [SavedGroup<Part>]) -> Int {
+  if entries.size > 0 { entries[0].tally.failed } else { 0 }
+}
+
+// The failures that they say were.
+spec fn kept_in<Part>(entries: [SavedGroup<Part>]) -> [SavedGroup<Part>] {
+  if entries.size > 0 { entries[1..] } else { [] }
 }
 
 // True if each group has some of the total's runs, and no part is listed twice.
@@ -79,12 +77,13 @@ spec fn is_split<Part>(a: SavedGroup<Part>, b: SavedGroup<Part>, total: SavedTal
 // True if these come to the total, each is of whole groups, and each part's failures are those that
 // were kept and at most all of the others.
 spec fn are_valid_failures<Part: Key>(
-  not_kept: Int,
-  runs: [SavedGroup<Part>],
+  entries: [SavedGroup<Part>],
   total: SavedTally,
   groups: [SavedGroup<Part>],
 ) -> Bool {
-  runs.sum(run => run.tally.failed) + not_kept == total.failed
+  (not_kept, runs) = (not_kept_in(entries), kept_in(entries))
+  lists_failures(entries)
+    and runs.sum(run => run.tally.failed) + not_kept == total.failed
     and (every run in runs { is_made_of(run.parts, groups) })
     and every group in groups {
       every part in group.parts { 0 <= group.tally.failed - times_with(runs, part) <= not_kept }
@@ -135,7 +134,7 @@ pub spec fn Evidence.is_saved_as(self, saved: SavedEvidence<Part>) -> Bool {
     and @has_groups(saved.own_groups())
     and @keeps_failures == saved.has_divider()
     and if saved.has_divider() {
-      saved.entry_after_divider() is not none and are_saved_as(@failures, saved.kept_failures())
+      saved.failure_entries().size > 0 and are_saved_as(@failures, kept_in(saved.failure_entries()))
     }
 }
 

@@ -2,6 +2,9 @@
 
 part of ochiai
 
+// Loading labels the groups from 1, in the order that they're listed.
+spec fn index_for_label(label: Int) -> Int { label - 1 }
+
 // True if `histories` has just the groups before `index`, and these parts of that one.
 spec fn is_loaded<Part: Key + Copy + Owned>(
   histories: Map<Part, History>,
@@ -41,22 +44,23 @@ proof fn Evidence.saved_groups_have_no_split(self, groups: [SavedGroup<Part>]) {
   }
 }
 
-// True if these are the entries for this evidence's kept failures.
-spec fn Evidence.has_failures(self, runs: [SavedGroup<Part>]) -> Bool {
-  are_saved_as(@failures, runs) and every run in runs {
-    run.tally.passed == 0 and is_union_of_groups(run.parts, @histories)
-  }
+// True if these are the entries that follow this evidence's divider.
+spec fn Evidence.has_failures(self, entries: [SavedGroup<Part>]) -> Bool {
+  lists_failures(entries)
+    and not_kept_in(entries) == @total.failed - @failures.count
+    and are_saved_as(@failures, kept_in(entries))
+    and every run in kept_in(entries) { is_union_of_groups(run.parts, @histories) }
 }
 
 proof fn Evidence.saved_failures_are_valid(
   self,
   groups: [SavedGroup<Part>],
-  runs: [SavedGroup<Part>],
+  entries: [SavedGroup<Part>],
 ) {
-  require @has_groups(groups), @has_failures(runs)
-  claim are_valid_failures(@failures_not_kept(), runs, SavedTally(@total), groups)
+  require @has_groups(groups), @has_failures(entries)
+  claim are_valid_failures(entries, SavedTally(@total), groups)
 
-  prove every run in runs { is_made_of(run.parts, groups) } by {
+  prove every run in kept_in(entries) { is_made_of(run.parts, groups) } by {
     prove every part in run.parts { @tally_of(part) != Tally {} }
     prove every group in groups {
       every a in group.parts {
