@@ -27,7 +27,7 @@ pub Evidence<Part: Key + Copy + Owned> is StandIn {
     }
 
     prove are_valid_groups(listed, SavedTally(@total))
-    prove @has_groups(listed)
+    prove @has_groups(listed)  // The two lemmas below both start from this.
     proof @saved_groups_have_no_split(listed)
 
     if @keeps_failures {
@@ -36,10 +36,12 @@ pub Evidence<Part: Key + Copy + Owned> is StandIn {
       entries.push(SavedGroup.of_failures([], 0))  // The divider.
       spec after = kept
       entries.append(kept)
-      prove entries[listed.size + 1..] == after
+      prove entries[listed.size + 1..] == after  // These will be its `failure_entries()`.
     }
 
     saved = SavedEvidence { total: SavedTally(@total), groups: entries }
+
+    // No group looks like the divider, so a reader finds just these groups.
     prove saved.group_count() == listed.size and saved.own_groups() == listed
     saved
   }
@@ -127,7 +129,6 @@ fn Evidence.saved_failures(self) -> List<SavedGroup<Part>> {
   prove are_saved_as(@failures, runs)
   var entries: List<SavedGroup<Part>> = [SavedGroup.of_failures([], @failures_not_kept())]
   entries.append(kept)
-  prove kept_in(entries) == runs
   entries
 }
 

@@ -58,7 +58,7 @@ proof fn Evidence.grouping_is_disjoint(self, groups: [Group<Part>], parts: [Part
       }
     }
   } by {
-    @same_group(a, b, part, (x, y) => is_earlier(parts, x, y))
+    @same_group(a, b, part, (x, y) => is_earlier(parts, x, y))  // It gives them the same parts.
   }
 }
 

@@ -34,6 +34,7 @@ proof fn Evidence.sorting_ranks(
   prove every j in 0..groups.size {
     every i in 0..j { ranks_above(groups[i], groups[j], before) }
   } by {
+    // Groups that tie are still in order of their first parts.
     tied_items_kept_order(groups, unsorted, i, j, (a, b) => a.tally.outscores(b.tally))
   }
 }

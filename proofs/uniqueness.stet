@@ -56,7 +56,7 @@ proof fn Evidence.counts_decide_the_ranking(
 
   // The prover can find this direction itself, but the argument needs both.
   prove every group in theirs { ours.has(group) } by {
-    @listed_with_same_parts(ours, group, before)
+    @listed_with_same_parts(ours, group, before)  // It then has the same counts too.
   }
 
   same_members_sorted(ours, theirs, (a, b) => ranks_above(a, b, before))
