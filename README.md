@@ -62,8 +62,9 @@ For parts that are Ints, it's **proved** that:
 - renamed evidence has the counts and groups of the same runs under the new names.
 
 For Text parts, what each single call does is proved too, apart from most calls that take a key. Other
-types of part, the float from `score()`, the exact text and bytes that are saved, and that your program
-can be released are **only tested**. [What's proved](#whats-proved) has the details and the limits.
+types of part, most types of key, the float from `score()`, the exact text and bytes that are saved, and
+that your program can be released are **only tested**. [What's proved](#whats-proved) has the details
+and the limits.
 
 ## Several faults
 
